@@ -1,0 +1,18 @@
+# Notes
+
+## Open questions
+SPEC.md leaves these open. Each says what the program does today.
+
+- **Which old list do the moves start from?** The list as it's saved in its file. The old comparison has circles, so sorting by it has no one answer.
+- **When is `-` a minus?** Only when a digit follows it, and it starts the name or follows a space, a tab, `_`, `(`, `[` or `=`. So `temp -5` is negative, and `file-5` and `2027-01-06` aren't. The same goes for `+`.
+- **What is a separator?** A space, a tab, `-`, `_`, `.` or `/`. A point or a comma is never part of a number, so `1.9` is before `1.10`, as in a version, and `1,000` is before `999`.
+- **Is a tie part of a circle?** No. A circle is three names of which the old code says A < B, B < C and C < A.
+
+## Rules that must always hold
+1. However I shuffle a list, it sorts the same, with no name lost or added.
+2. The new order never goes in a circle, and two different names never tie.
+3. Item 2 comes before item 10: numbers go by value, however long they are and however many zeros pad them.
+4. Apart from numbers, signs and separators, characters rank as they did in the old code.
+5. Making the reported moves turns my saved list into the new order.
+6. No other way of getting there touches fewer items.
+7. Every differing pair and every circle that's reported is real, and none is missed.
