@@ -6,7 +6,7 @@ SPEC.md leaves these open. Each says what the program does today.
 - **Which old list do the moves start from?** The list as it's saved in its file. The old comparison has circles, so sorting by it has no one answer.
 - **When is `-` a minus?** Only when a digit follows it, and it starts the name or follows a space, a tab, `_`, `(`, `[` or `=`. So `temp -5` is negative, and `file-5` and `2027-01-06` aren't. The same goes for `+`.
 - **What is a separator?** A space, a tab, `-`, `_`, `.` or `/`. A point or a comma is never part of a number, so `1.9` is before `1.10`, as in a version, and `1,000` is before `999`.
-- **Is a tie part of a circle?** No. A circle is three names of which the old code says A < B, B < C and C < A.
+- **What counts as a circle?** Three names of which the old code says A < B, B < C and C < A. A pair that it ties, or whose verdict changes when the two are swapped, is reported among the pairs and is in no circle.
 
 ## Rules that must always hold
 1. However I shuffle a list, it sorts the same, with no name lost or added.

@@ -1,0 +1,42 @@
+// These tests call the real C code. They pin its faults as well as what it gets right.
+
+fn verdict(a: Str, b: Str) -> Verdict { verdicts(copy a.bytes, [copy b.bytes])[0] }
+
+test "it gets the easy cases right" {
+  expect verdict("item 2", "item 10") == :before
+  expect verdict("item 10", "item 2") == :after
+  expect verdict("item", "item 2") == :before
+  expect verdict("item 02", "item 10") == :before
+  expect verdict("", "a") == :before
+  expect verdict("", "") == :tie
+}
+
+test "long numbers wrap" {
+  expect verdict("4294967297", "2") == :before
+  expect verdict("4294967297", "1") == :tie
+  expect verdict("1", "2147483649") == :contradictory
+}
+
+test "padded numbers go by text among themselves, and by value otherwise" {
+  expect verdict("02", "5") == :before
+  expect verdict("5", "010") == :before
+  expect verdict("010", "02") == :before
+}
+
+test "any dash is a minus, and spaces are skipped" {
+  expect verdict("file-10", "file-2") == :before
+  expect verdict("a b", "ab") == :tie
+}
+
+test "the ranking is space, punctuation, digits, letters in either case, and the rest" {
+  ranking = Legacy.ranking()
+  ranks = "\t !_~09azé".bytes.first_items(10).map(byte => ranking[byte])
+  expect ranks.is_sorted() and Set.of(ranks).size == 10
+  expect ranking['A'] == ranking['a'] and ranking['Z'] == ranking['z']
+}
+
+test "one call answers for names of different lengths" {
+  others: List<CName> = ["c 100 long", "", "B 7", "a"].map(text => copy text.bytes)
+  expect verdicts(copy "b 7".bytes, others) == [:before, :after, :tie, :after]
+  expect verdicts([], []) == []
+}
