@@ -1,0 +1,81 @@
+// The new order. Each name gets a key, and names compare as their keys' bytes do, so there can be
+// no circles. A key has a part for each number, each run of separators and each other character.
+import ./legacy { CName, Ranking }
+
+// Names whose keys are equal, such as "item 02" and "Item 2", go by their own bytes.
+pub type Name { key: List<u8>, pub readonly bytes: CName }
+
+pub Name is Ordered
+
+pub fn Name.new(take bytes: CName, ranking: Ranking) -> Name {
+  Name { key: sort_key(bytes, ranking), bytes }
+}
+
+pub fn in_new_order(names: [Name]) -> List<Name> { names.sorted() }
+
+fn is_separator(byte: u8) -> Bool { byte is ' ' | '\t' | '-' | '_' | '.' | '/' }
+fn may_precede_sign(byte: u8) -> Bool { byte is ' ' | '\t' | '_' | '(' | '[' | '=' }
+
+// Whether the byte at `at` is a sign, supposing that a digit follows it.
+fn is_sign(name: [u8], at: Int) -> Bool {
+  name[at] is '-' | '+' and (at == 0 or may_precede_sign(name[at - 1]))
+}
+
+fn sort_key(name: [u8], ranking: Ranking) -> List<u8> {
+  var key = List<u8>(), at = 0
+  while at < name.size {
+    if name[at].is_digit() {
+      end = digits_end(name, at)
+      is_negative = at > 0 and name[at - 1] == '-' and is_sign(name, at - 1)
+      key.push(ranking['0'])
+      add_number(edit key, name[at..end], is_negative)
+      at = end
+    } else {
+      if character_rank(name, at, ranking) is some(rank) { key.push(rank) }
+      at += 1
+    }
+  }
+
+  key
+}
+
+fn digits_end(name: [u8], start: Int) -> Int {
+  var end = start
+  while end < name.size and name[end].is_digit() { end += 1 }
+  end
+}
+
+// Returns none for a byte that has no part of its own: a sign, or a separator after another.
+fn character_rank(name: [u8], at: Int, ranking: Ranking) -> u8? {
+  has_digit_next = at + 1 < name.size and name[at + 1].is_digit()
+  if has_digit_next and is_sign(name, at) { return none }
+  if not is_separator(name[at]) { return ranking[name[at]] }
+  if at > 0 and is_separator(name[at - 1]) { none } else { ranking[' '] }
+}
+
+// A number is written as a mark for each significant digit, an end mark, and then those digits. So
+// its length decides before its digits do, and no length is too long to write. The marks rise in
+// this order, which puts a longer negative number first and a longer positive one last.
+const negative_mark: u8 = 0
+const negative_end: u8 = 1
+const positive_end: u8 = 2
+const positive_mark: u8 = 3
+
+fn add_number(edit key: List<u8>, digits: [u8], is_negative: Bool) {
+  significant = without_padding(digits)
+  if is_negative and not significant.is_empty() {
+    key.grow_by(significant.size, negative_mark)
+    key.push(negative_end)
+    for digit in significant { key.push(255 - digit) }
+  } else {
+    key.grow_by(significant.size, positive_mark)
+    key.push(positive_end)
+    key.extend(significant)
+  }
+}
+
+fn without_padding(digits: [u8]) -> [u8] {
+  var start = 0
+  while start < digits.size and digits[start] == '0' { start += 1 }
+  digits[start..]
+}
