@@ -1,13 +1,20 @@
 // The command line. The other modules hold the logic.
 import cli
 import io
+import system
 import ./legacy { Legacy }
 import ./lists
 import ./order { Name }
+import ./report
 
 // Sorts item 2 before item 10. A FILE has one name on each line, and - is standard input.
 type Command =
+  | moves(files: Files)         // list the fewest items to move in each list
   | sort(file: cli.FileOrDash)  // print a list in the new order
+
+type Files = List<cli.FileOrDash>
+  where it.size > 0 and it.count(file => file.file() is none) <= 1,
+    "give at least one file, and - at most once"
 
 Command is cli.Cli
 
@@ -34,8 +41,20 @@ fn print_sorted(file: cli.FileOrDash) {
   })
 }
 
+fn print_report(files: Files) {
+  // Every list is read first, so that a bad file doesn't leave half a report.
+  saved = files.map(file => read_list(file))
+  io.with_stdout(add => {
+    for at, names in saved {
+      add("list {report.quoted(system.raw_name_bytes("{files[at]}"))}\n")
+      report.write_moves(names, add)
+    }
+  })
+}
+
 fn run(command: Command) {
   match command {
+    :moves(files) => print_report(files)
     :sort(file) => print_sorted(file)
   }
 }

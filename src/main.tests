@@ -19,15 +19,34 @@ test "repeats and empty lines are items, and line endings aren't part of a name"
   })
 }
 
+test "moves reports on each list" with scenarios {
+  expected = """
+    list "scans"
+      move "scan 010" from line 1 to line 3
+      moves: 1 of 3 items
+    list "-"
+      move "file-1" from line 5 to line 1
+      move "file-10" from line 1 to line 5
+      moves: 2 of 5 items
+
+    """
+  with_tool(() => {
+    expect run_command("moves scans -", input: "file-10\nfile-2\nfile-2\nfile-3\nfile-1\n")
+      == CommandResult { stdout: expected }
+  })
+}
+
 test "bad input and bad arguments exit with 2" with scenarios {
   with_tool(() => {
-    expect run_command("sort x")
+    expect run_command("moves scans x")
       == CommandResult { exit_code: 2, stderr: "twoten: \"x\": no such file or folder\n" }
     expect run_command("sort zero") == CommandResult {
       exit_code: 2,
       stderr: "twoten: zero: line 2 has a zero byte, which no name can\n",
     }
 
+    expect run_command("moves").exit_code == 2
+    expect run_command("moves - -").exit_code == 2
     expect run_command("").exit_code == 2
     expect run_command("--help").stdout.contains("usage")
   })
