@@ -9,14 +9,22 @@ import ./report
 
 // Sorts item 2 before item 10. A FILE has one name on each line, and - is standard input.
 type Command =
-  | moves(files: Files)         // list the fewest items to move in each list
-  | sort(file: cli.FileOrDash)  // print a list in the new order
+  | pairs(files: Files, Listing)  // list the pairs on which the old and the new order differ
+  | moves(files: Files)           // list the fewest items to move in each list
+  | sort(file: cli.FileOrDash)    // print a list in the new order
 
 type Files = List<cli.FileOrDash>
   where it.size > 0 and it.count(file => file.file() is none) <= 1,
     "give at least one file, and - at most once"
 
+data Listing {
+  show: Size?,  // list only the first N findings of each kind, and count the rest
+}
+
 Command is cli.Cli
+Listing is cli.Cli { show as "--show N" }
+
+type Section = pairs | moves
 
 type BadInput { message: LogLine }
 
@@ -41,20 +49,26 @@ fn print_sorted(file: cli.FileOrDash) {
   })
 }
 
-fn print_report(files: Files) {
+fn print_report(files: Files, sections: [Section], limit: Size?) {
   // Every list is read first, so that a bad file doesn't leave half a report.
   saved = files.map(file => read_list(file))
   io.with_stdout(add => {
     for at, names in saved {
       add("list {report.quoted(system.raw_name_bytes("{files[at]}"))}\n")
-      report.write_moves(names, add)
+      for section in sections {
+        match section {
+          :pairs => report.write_pairs(names, limit, add)
+          :moves => report.write_moves(names, add)
+        }
+      }
     }
   })
 }
 
 fn run(command: Command) {
   match command {
-    :moves(files) => print_report(files)
+    :pairs(files, listing) => print_report(files, [:pairs], listing.show)
+    :moves(files) => print_report(files, [:moves], none)
     :sort(file) => print_sorted(file)
   }
 }

@@ -23,16 +23,41 @@ test "moves reports on each list" with scenarios {
   expected = """
     list "scans"
       move "scan 010" from line 1 to line 3
-      moves: 1 of 3 items
+      items to move: 1 of 3
     list "-"
       move "file-1" from line 5 to line 1
       move "file-10" from line 1 to line 5
-      moves: 2 of 5 items
+      items to move: 2 of 5
 
     """
   with_tool(() => {
     expect run_command("moves scans -", input: "file-10\nfile-2\nfile-2\nfile-3\nfile-1\n")
       == CommandResult { stdout: expected }
+  })
+}
+
+test "pairs lists each kind of difference, and counts a repeated name once" with scenarios {
+  input = "4294967297\n1\n2147483649\n1\nb\nx-10\nx-2\n"
+  all = """
+    list "-"
+      "1" < "2147483649", but the old code contradicts itself
+      "1" < "4294967297", but the old code ties them
+      "2147483649" < "4294967297", but the old code contradicts itself
+      "x-2" < "x-10", but the old code reverses them
+      pairs that differ: 4 of 15
+
+    """
+  first = """
+    list "-"
+      "1" < "2147483649", but the old code contradicts itself
+      pairs that differ: 4 of 15 (3 not shown)
+
+    """
+  with_tool(() => {
+    expect run_command("pairs -", input: input) == CommandResult { stdout: all }
+    expect run_command("pairs - --show 4", input: input) == CommandResult { stdout: all }
+    expect run_command("pairs - --show 1", input: input) == CommandResult { stdout: first }
+    expect run_command("pairs - --show -1", input: input).exit_code == 2
   })
 }
 

@@ -1,7 +1,44 @@
 // Words the findings about one list. Each section lists them, and ends with a line of totals.
 import codec
+import ./legacy { Verdict }
 import ./moves
 import ./order { Name }
+import ./pairs
+
+// Says what's wrong with the old verdict on a pair whose first name goes first in the new order.
+table complaint(verdict: Verdict) -> Str? {
+  :before        => none
+  :after         => "reverses them"
+  :tie           => "ties them"
+  :contradictory => "contradicts itself"
+}
+
+// Lists the pairs on which the orders differ, or just the first `limit`, and counts them all.
+pub fn write_pairs<E>(names: [Name], limit: Size?, add: fn([u8]) fails E) {
+  distinct = pairs.distinct_names(names)
+  var agreed = 0, differing = 0
+  pairs.each_verdict(distinct, (first, second, verdict) => {
+    if complaint(verdict) is some(words) {
+      if has_room(differing, limit) {
+        add("  {quoted(distinct[first])} < {quoted(distinct[second])}, but the old code {words}\n")
+      }
+
+      differing += 1
+    } else {
+      agreed += 1
+    }
+  })
+
+  add("  pairs that differ: {differing} of {agreed + differing}{omitted(differing, limit)}\n")
+}
+
+fn has_room(found: Int, limit: Size?) -> Bool {
+  if limit is some(most) { found < most } else { true }
+}
+
+fn omitted(found: Int, limit: Size?) -> Text {
+  if limit is some(most) and found > most { " ({found - most} not shown)" } else { "" }
+}
 
 pub fn write_moves<E>(names: [Name], add: fn([u8]) fails E) {
   plan = moves.fewest_moves(names)
@@ -9,7 +46,7 @@ pub fn write_moves<E>(names: [Name], add: fn([u8]) fails E) {
     add("  move {quoted(names[move.from].bytes)} from line {move.from + 1} to line {move.to + 1}\n")
   }
 
-  add("  moves: {plan.size} of {names.size.with_noun("item", "items")}\n")
+  add("  items to move: {plan.size} of {names.size}\n")
 }
 
 // Escapes whatever could control a terminal, or make two different names print alike.
