@@ -9,22 +9,24 @@ import ./report
 
 // Sorts item 2 before item 10. A FILE has one name on each line, and - is standard input.
 type Command =
-  | pairs(files: Files, Listing)  // list the pairs on which the old and the new order differ
-  | moves(files: Files)           // list the fewest items to move in each list
-  | sort(file: cli.FileOrDash)    // print a list in the new order
+  | report(files: Files, Listing)   // list the pairs, the circles and the moves
+  | pairs(files: Files, Listing)    // list the pairs on which the old and the new order differ
+  | circles(files: Files, Listing)  // list the triples that the old code orders in a circle
+  | moves(files: Files)             // list the fewest items to move in each list
+  | sort(file: cli.FileOrDash)      // print a list in the new order
 
 type Files = List<cli.FileOrDash>
   where it.size > 0 and it.count(file => file.file() is none) <= 1,
     "give at least one file, and - at most once"
 
 data Listing {
-  show: Size?,  // list only the first N findings of each kind, and count the rest
+  show: Size?,  // list only the first N pairs and circles, and count the rest
 }
 
 Command is cli.Cli
 Listing is cli.Cli { show as "--show N" }
 
-type Section = pairs | moves
+type Section = pairs | circles | moves
 
 type BadInput { message: LogLine }
 
@@ -58,6 +60,7 @@ fn print_report(files: Files, sections: [Section], limit: Size?) {
       for section in sections {
         match section {
           :pairs => report.write_pairs(names, limit, add)
+          :circles => report.write_circles(names, limit, add)
           :moves => report.write_moves(names, add)
         }
       }
@@ -67,7 +70,9 @@ fn print_report(files: Files, sections: [Section], limit: Size?) {
 
 fn run(command: Command) {
   match command {
+    :report(files, listing) => print_report(files, Section.all, listing.show)
     :pairs(files, listing) => print_report(files, [:pairs], listing.show)
+    :circles(files, listing) => print_report(files, [:circles], listing.show)
     :moves(files) => print_report(files, [:moves], none)
     :sort(file) => print_sorted(file)
   }

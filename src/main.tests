@@ -61,6 +61,38 @@ test "pairs lists each kind of difference, and counts a repeated name once" with
   })
 }
 
+test "circles shows one that comes from wrapping, and one from padding" with scenarios {
+  input = "a 3000000000\na 1\na 1500000000\nb 010\nb 5\nb 02\n"
+  expected = """
+    list "-"
+      the old code has "a 1" < "a 1500000000" < "a 3000000000" < "a 1"
+      the old code has "b 02" < "b 5" < "b 010" < "b 02"
+      circles: 2
+
+    """
+  with_tool(() => {
+    expect run_command("circles -", input: input) == CommandResult { stdout: expected }
+  })
+}
+
+test "report has all three parts, and --show never hides a move" with scenarios {
+  expected = """
+    list "scans"
+      pairs that differ: 1 of 3 (1 not shown)
+      circles: 1 (1 not shown)
+      move "scan 010" from line 1 to line 3
+      items to move: 1 of 3
+    list "-"
+      pairs that differ: 0 of 0
+      circles: 0
+      items to move: 0 of 0
+
+    """
+  with_tool(() => {
+    expect run_command("report --show 0 scans -", input: "") == CommandResult { stdout: expected }
+  })
+}
+
 test "bad input and bad arguments exit with 2" with scenarios {
   with_tool(() => {
     expect run_command("moves scans x")

@@ -1,5 +1,6 @@
 // Words the findings about one list. Each section lists them, and ends with a line of totals.
 import codec
+import ./circles
 import ./legacy { Verdict }
 import ./moves
 import ./order { Name }
@@ -30,6 +31,20 @@ pub fn write_pairs<E>(names: [Name], limit: Size?, add: fn([u8]) fails E) {
   })
 
   add("  pairs that differ: {differing} of {agreed + differing}{omitted(differing, limit)}\n")
+}
+
+// Lists the triples that the old code orders in a circle, or just the first `limit`.
+pub fn write_circles<E>(names: [Name], limit: Size?, add: fn([u8]) fails E) {
+  distinct = pairs.distinct_names(names)
+  var verdicts = circles.Verdicts(distinct.size)
+  pairs.each_verdict(distinct, (first, second, verdict) => verdicts.record(first, second, verdict))
+  labels = distinct.map(name => quoted(name))
+  total = verdicts.find_circles(limit, circle => {
+    first = labels[circle.first]
+    add("  the old code has {first} < {labels[circle.second]} < {labels[circle.third]} < {first}\n")
+  })
+
+  add("  circles: {total}{omitted(total, limit)}\n")
 }
 
 fn has_room(found: Int, limit: Size?) -> Bool {
