@@ -1,0 +1,59 @@
+#!/usr/bin/env python3
+# Runs the built program, $PROGRAM, on large lists whose answers are known beforehand.
+import math
+import os
+import random
+import re
+import subprocess
+
+
+def run(arguments, names):
+    done = subprocess.run(
+        [os.environ["PROGRAM"], *arguments, "-"],
+        input="".join(name + "\n" for name in names),
+        stdout=subprocess.PIPE,
+        text=True,
+        check=True,
+    )
+    return done.stdout.splitlines()
+
+
+def after_moves(names, lines):
+    pattern = re.compile(r'  move "(.*)" from line (\d+) to line (\d+)')
+    taken, placed = set(), {}
+    for line in lines[1:-1]:
+        name, source, target = pattern.fullmatch(line).groups()
+        assert names[int(source) - 1] == name
+        taken.add(int(source))
+        placed[int(target)] = name
+    staying = (name for line, name in enumerate(names, 1) if line not in taken)
+    return [placed[line] if line in placed else next(staying) for line in range(1, len(names) + 1)]
+
+
+random.seed(1)
+
+# A million names, with numbers of up to 30 digits.
+ordered = [f"item {number ** 5}" for number in range(-500_000, 500_000)]
+shuffled = random.sample(ordered, len(ordered))
+assert run(["sort"], shuffled) == ordered
+assert after_moves(shuffled, run(["moves"], shuffled)) == ordered
+rotated = ordered[1000:] + ordered[:1000]
+assert run(["moves"], rotated)[-1] == "  items to move: 1000 of 1000000"
+
+# Two numbers of ten million digits.
+giants = ["9" * 10_000_000, "1" + "0" * 10_000_000]
+assert run(["sort"], giants[::-1]) == giants
+
+# These are evenly spaced round the 32-bit wrap, so the old code puts each before the next `half`
+# of them, going round. A triple is then a circle unless one of its names is before both others.
+half = 2500
+size = 2 * half + 1
+ring = [f"id {at * 2 ** 32 // size}" for at in range(size)]
+differing = math.comb(half + 1, 2)
+circles = math.comb(size, 3) - size * math.comb(half, 2)
+assert run(["report", "--show", "0"], ring) == [
+    'list "-"',
+    f"  pairs that differ: {differing} of {math.comb(size, 2)} ({differing} not shown)",
+    f"  circles: {circles} ({circles} not shown)",
+    f"  items to move: 0 of {size}",
+]
