@@ -8,10 +8,28 @@ pub type Name { key: List<u8>, pub readonly bytes: CName }
 pub Name is Ordered
 
 pub fn Name.new(take bytes: CName, ranking: Ranking) -> Name {
+  claim result.bytes == old bytes
+
   Name { key: sort_key(bytes, ranking), bytes }
 }
 
-pub fn in_new_order(names: [Name]) -> List<Name> { names.sorted() }
+pub fn in_new_order(names: [Name]) -> List<Name> {
+  claim result.is_sorted() and is_permutation(result, names)
+
+  names.sorted()
+}
+
+pub proof fn shuffling_changes_nothing(names: [Name], shuffled: [Name]) {
+  require is_permutation(shuffled, names)
+
+  claim in_new_order(shuffled) == in_new_order(names)
+}
+
+pub proof fn has_no_circles_or_ties(a: Name, b: Name, c: Name) {
+  claim not (a < b and b < a)
+  claim if a < b and b < c { a < c }
+  claim if a.bytes != b.bytes { a < b or b < a }
+}
 
 fn is_separator(byte: u8) -> Bool { byte is ' ' | '\t' | '-' | '_' | '.' | '/' }
 fn may_precede_sign(byte: u8) -> Bool { byte is ' ' | '\t' | '_' | '(' | '[' | '=' }
