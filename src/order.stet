@@ -1,5 +1,7 @@
 // The new order. Each name gets a key, and names compare as their keys' bytes do, so there can be
 // no circles. A key has a part for each number, each run of separators and each other character.
+part order_proofs
+
 import ./legacy { CName, Ranking }
 
 // Names whose keys are equal, such as "item 02" and "Item 2", go by their own bytes.
@@ -9,6 +11,7 @@ pub Name is Ordered
 
 pub fn Name.new(take bytes: CName, ranking: Ranking) -> Name {
   claim result.bytes == old bytes
+  claim result.key == key_until(old bytes, (old bytes).size, ranking)
 
   Name { key: sort_key(bytes, ranking), bytes }
 }
@@ -31,6 +34,46 @@ pub proof fn has_no_circles_or_ties(a: Name, b: Name, c: Name) {
   claim if a.bytes != b.bytes { a < b or b < a }
 }
 
+// Whether name[start..end] is a whole run of digits.
+spec fn is_number_at(name: [u8], start: Int, end: Int) -> Bool {
+  0 <= start < end <= name.size
+    and (every at in start..end { '0' <= name[at] <= '9' })
+    and (start == 0 or not '0' <= name[start - 1] <= '9')
+    and (end == name.size or not '0' <= name[end] <= '9')
+}
+
+spec fn has_minus_before(name: [u8], start: Int) -> Bool {
+  0 < start <= name.size
+    and name[start - 1] == '-'
+    and (start == 1 or name[start - 2] is ' ' | '\t' | '_' | '(' | '[' | '=')
+}
+
+// A spec function's numbers have no limit, so this is exact for any length.
+spec fn value_at(name: [u8], start: Int, end: Int) -> Int {
+  require 0 <= start <= end <= name.size
+
+  magnitude = value_of_digits(name[start..end], 10)
+  if has_minus_before(name, start) { -magnitude } else { magnitude }
+}
+
+// Of two names that are the same up to a run of digits, the one with the lower value goes first,
+// whatever follows.
+pub proof fn numbers_go_by_value(
+  a: CName,
+  b: CName,
+  start: Int,
+  a_end: Int,
+  b_end: Int,
+  ranking: Ranking,
+) {
+  require is_number_at(a, start, a_end), is_number_at(b, start, b_end), a[..start] == b[..start]
+  require value_at(a, start, a_end) < value_at(b, start, b_end)
+
+  claim Name(a, ranking) < Name(b, ranking)
+
+  lower_value_has_lower_key(a, b, start, a_end, b_end, ranking)
+}
+
 fn is_separator(byte: u8) -> Bool { byte is ' ' | '\t' | '-' | '_' | '.' | '/' }
 fn may_precede_sign(byte: u8) -> Bool { byte is ' ' | '\t' | '_' | '(' | '[' | '=' }
 
@@ -40,13 +83,18 @@ fn is_sign(name: [u8], at: Int) -> Bool {
 }
 
 fn sort_key(name: [u8], ranking: Ranking) -> List<u8> {
+  claim result == key_until(name, name.size, ranking)
+
   var key = List<u8>(), at = 0
   while at < name.size {
+    invariant is_boundary(name, at) and key == key_until(name, at, ranking)
+
     if name[at].is_digit() {
       end = digits_end(name, at)
       is_negative = at > 0 and name[at - 1] == '-' and is_sign(name, at - 1)
       key.push(ranking['0'])
       add_number(edit key, name[at..end], is_negative)
+      proof number_extends_key(name, at, end, ranking)
       at = end
     } else {
       if character_rank(name, at, ranking) is some(rank) { key.push(rank) }
@@ -58,6 +106,10 @@ fn sort_key(name: [u8], ranking: Ranking) -> List<u8> {
 }
 
 fn digits_end(name: [u8], start: Int) -> Int {
+  require 0 <= start <= name.size
+  claim start <= result <= name.size and (result == name.size or not name[result].is_digit())
+  claim every at in start..result { name[at].is_digit() }
+
   var end = start
   while end < name.size and name[end].is_digit() { end += 1 }
   end
@@ -80,11 +132,13 @@ const positive_end: u8 = 2
 const positive_mark: u8 = 3
 
 fn add_number(edit key: List<u8>, digits: [u8], is_negative: Bool) {
+  claim key == old key + number_key(unpadded(digits), is_negative)
+
   significant = without_padding(digits)
   if is_negative and not significant.is_empty() {
     key.grow_by(significant.size, negative_mark)
     key.push(negative_end)
-    for digit in significant { key.push(255 - digit) }
+    key.extend(significant.map(digit => 255 - digit))
   } else {
     key.grow_by(significant.size, positive_mark)
     key.push(positive_end)
@@ -93,7 +147,14 @@ fn add_number(edit key: List<u8>, digits: [u8], is_negative: Bool) {
 }
 
 fn without_padding(digits: [u8]) -> [u8] {
+  claim result == unpadded(digits)
+
   var start = 0
-  while start < digits.size and digits[start] == '0' { start += 1 }
+  while start < digits.size and digits[start] == '0' {
+    invariant start <= digits.size and unpadded(digits[start..]) == unpadded(digits)
+
+    start += 1
+  }
+
   digits[start..]
 }
