@@ -1,49 +1,171 @@
 // Finds the fewest items to move. Items that aren't touched keep their relative order, so the best
 // plan leaves a longest sorted subsequence where it is, and moves the rest.
+part moves_proofs
+
 import ./order { Name }
 
 // `from` is a position in the saved list, and `to` is one in the new list. To make a list of moves,
 // take all of their items out, and then insert each in turn at its `to`.
 pub data Move { from: Size, to: Size }
 
+// The old position of each item, once the moves have been made on a list of `size` items.
+spec fn after_moves(size: Int, moves: [Move]) -> [Int] {
+  with_inserted(untouched(size, moves), moves)
+}
+
+spec fn untouched(size: Int, moves: [Move]) -> [Int] {
+  range_list(0, size).filter(at => not moves.any(move => move.from == at))
+}
+
+// An item whose `to` is past the end is lost, so no claim below can hold of such a move.
+spec fn with_inserted(list: [Int], moves: [Move]) -> [Int] {
+  move = moves.last() else return list
+  before = with_inserted(list, moves[..moves.size - 1])
+  if move.to <= before.size { before[..move.to] + [move.from] + before[move.to..] } else { before }
+}
+
+spec fn are_positions(positions: [Int], size: Int) -> Bool {
+  every i in 0..positions.size { 0 <= positions[i] < size }
+}
+
+spec fn is_ascending(positions: [Int]) -> Bool {
+  every j in 0..positions.size {
+    every i in 0..j { positions[i] < positions[j] }
+  }
+}
+
+spec fn is_in_order(names: [Name], positions: [Int]) -> Bool {
+  are_positions(positions, names.size)
+    and every i in 1..positions.size { names[positions[i - 1]] <= names[positions[i]] }
+}
+
+// Whether some way of sorting the list could leave all of these items untouched.
+spec fn can_stay(names: [Name], positions: [Int]) -> Bool {
+  is_ascending(positions) and is_in_order(names, positions)
+}
+
 pub fn fewest_moves(names: [Name]) -> List<Move> {
+  // The moves lose and repeat no item, and give the new order.
+  claim is_permutation(after_moves(names.size, result), range_list(0, names.size))
+  claim are_positions(after_moves(names.size, result), names.size)
+    and after_moves(names.size, result).map(at => names[at]) == order.in_new_order(names)
+
+  // Every other way has to touch at least as many.
+  claim every others: List<Int> {
+    if can_stay(names, others) { result.size <= names.size - others.size }
+  }
+
   staying = longest_sorted_subsequence(names)
   var moving = other_positions(staying, names.size)
+  spec unsorted = moving
   moving.sort_with((a, b) => names[a] < names[b])
+  prove is_permutation(moving, unsorted)
+  prove is_permutation(staying + moving, range_list(0, names.size))
+  moves = insertions(names, staying, moving)
+  proof the_rest_are_untouched(names.size, staying, moves)
+  proof nothing_is_lost(staying, moves)
+  prove is_permutation(after_moves(names.size, moves), range_list(0, names.size))
+  proof only_one_order(names, after_moves(names.size, moves), order.in_new_order(names))
+  moves
+}
 
-  // An item lands after those that were moved before it, and the staying ones that it has passed.
+// Merges the moving items into the staying ones. Each lands after those that were moved before it,
+// and the staying ones that it has passed.
+fn insertions(names: [Name], staying: [Int], moving: [Int]) -> List<Move> {
+  proved require is_in_order(names, staying), is_in_order(names, moving)
+  claim result.map(move => Int(move.from)) == moving
+  claim every i in 0..result.size { result[i].to <= staying.size + i }
+  claim is_in_order(names, with_inserted(staying, result))
+
   var moves = List<Move>(), passed = 0
-  for from in moving {
-    while passed < staying.size and names[staying[passed]] <= names[from] { passed += 1 }
-    moves.push(Move { from, to: moves.size + passed })
+  for at, from in moving {
+    invariant moves.size == at and 0 <= passed <= staying.size
+    invariant every i in 0..at {
+      moves[i].from == moving[i] and moves[i].to <= staying.size + i
+    }
+
+    invariant is_merged_until(names, with_inserted(staying, moves), at, staying, passed)
+    invariant at == moving.size
+      or may_follow(names, with_inserted(staying, moves), at + passed, moving[at])
+
+    spec list = with_inserted(staying, moves)
+    while passed < staying.size and names[staying[passed]] <= names[from] {
+      invariant 0 <= passed <= staying.size
+      invariant is_merged_until(names, list, at, staying, passed)
+      invariant may_follow(names, list, at + passed, from)
+
+      passed += 1
+    }
+
+    moves.push(Move { from, to: at + passed })
+    prove with_inserted(staying, moves) == list[..at + passed] + [from] + list[at + passed..]
+    proof insertion_keeps_order(names, list, at, staying, passed, from)
   }
 
   moves
 }
 
 // Returns the positions below `size` that aren't in `ascending`.
-fn other_positions(ascending: [Size], size: Size) -> List<Size> {
-  var others = List<Size>(), passed = 0
+fn other_positions(ascending: [Int], size: Size) -> List<Int> {
+  proved require is_ascending(ascending), are_positions(ascending, size)
+  claim are_positions(result, size) and is_permutation(ascending + result, range_list(0, size))
+
+  var others = List<Int>(), passed = 0
   for at in 0..size {
+    invariant 0 <= passed <= ascending.size
+      and (passed == ascending.size or ascending[passed] >= at)
+    invariant are_positions(others, size)
+    invariant is_permutation(ascending[..passed] + others, range_list(0, at))
+
     if passed < ascending.size and ascending[passed] == at { passed += 1 } else { others.push(at) }
   }
 
   others
 }
 
-// Returns its positions, in ascending order. This is patience sorting, which takes n log n steps.
-fn longest_sorted_subsequence(names: [Name]) -> List<Size> {
-  // ends[k] is the position of the least name that ends a sorted subsequence of k + 1 names, and
-  // previous[at] is the position before `at` in the longest one that ends there.
-  var ends = List<Size>(), previous = List<Size?>()
-  for at, name in names {
-    extended = ends.partition_point(end => names[end] <= name)
-    previous.push(if extended > 0 { ends[extended - 1] } else { none })
-    if extended == ends.size { ends.push(at) } else { ends[extended] = at }
+// Returns its positions. This is patience sorting, which takes n log n steps.
+fn longest_sorted_subsequence(names: [Name]) -> List<Int> {
+  claim can_stay(names, result)
+  claim every others: List<Int> {
+    if can_stay(names, others) { others.size <= result.size }
   }
 
-  var positions = List<Size>(), next: Size? = ends.last()
+  // ends[k] is the position of the least name that ends a sorted subsequence of k + 1 names, and
+  // previous[at] is the position before `at` in the longest one that ends there.
+  var ends = List<Int>(), previous = List<Int?>()
+  spec var depths = List<Int>()
+  for at, name in names {
+    invariant previous.size == at and depths.size == at
+    invariant are_least_ends(names, ends, depths)
+    invariant are_links(names, previous, depths)
+    invariant depths_rise(names, depths)
+
+    extended = ends.partition_point(end => names[end] <= name)
+    proof dealing_keeps_piles(names, ends, depths, extended)
+    previous.push(if extended > 0 { ends[extended - 1] } else { none })
+    if extended == ends.size { ends.push(at) } else { ends[extended] = at }
+    spec depths = depths + [extended]
+  }
+
+  prove every others: List<Int> {
+    if can_stay(names, others) { others.size <= ends.size }
+  } by {
+    none_is_longer(names, depths, ends.size, others)
+  }
+
+  var positions = List<Int>(), next: Int? = ends.last()
   while next is some(at) {
+    invariant is_traced_back(names, positions)
+    invariant if next is some(n) {
+      0 <= n < names.size
+        and depths[n] + 1 + positions.size == ends.size
+        and (positions.size == 0
+          or (n < positions[positions.size - 1]
+            and names[n] <= names[positions[positions.size - 1]]))
+    } else {
+      positions.size == ends.size
+    }
+
     positions.push(at)
     next = previous[at]
   }

@@ -8,7 +8,7 @@ fn items(numbers: [Int]) -> List<Name> {
   numbers.map(number => Name(copy "item {number}".bytes, ranking))
 }
 
-fn after_moves(numbers: [Int], moves: [Move]) -> List<Int> {
+fn replayed(numbers: [Int], moves: [Move]) -> List<Int> {
   var list = List<Int>()
   for at, number in numbers {
     if not moves.any(move => move.from == at) { list.push(number) }
@@ -35,7 +35,7 @@ fn most_in_common(a: [Int], b: [Int]) -> Int {
 
 fn has_best_moves(numbers: [Int]) -> Bool {
   moves = fewest_moves(items(numbers))
-  after_moves(numbers, moves) == numbers.sorted()
+  replayed(numbers, moves) == numbers.sorted()
     and moves.size == numbers.size - most_in_common(numbers, numbers.sorted())
 }
 
