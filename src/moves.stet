@@ -57,14 +57,10 @@ pub fn fewest_moves(names: [Name]) -> List<Move> {
 
   staying = longest_sorted_subsequence(names)
   var moving = other_positions(staying, names.size)
-  spec unsorted = moving
   moving.sort_with((a, b) => names[a] < names[b])
-  prove is_permutation(moving, unsorted)
-  prove is_permutation(staying + moving, range_list(0, names.size))
   moves = insertions(names, staying, moving)
   proof the_rest_are_untouched(names.size, staying, moves)
   proof nothing_is_lost(staying, moves)
-  prove is_permutation(after_moves(names.size, moves), range_list(0, names.size))
   proof only_one_order(names, after_moves(names.size, moves), order.in_new_order(names))
   moves
 }
@@ -80,25 +76,16 @@ fn insertions(names: [Name], staying: [Int], moving: [Int]) -> List<Move> {
   var moves = List<Move>(), passed = 0
   for at, from in moving {
     invariant moves.size == at and 0 <= passed <= staying.size
-    invariant every i in 0..at {
-      moves[i].from == moving[i] and moves[i].to <= staying.size + i
-    }
 
+    // The list stays in order after every insertion.
     invariant is_merged_until(names, with_inserted(staying, moves), at, staying, passed)
     invariant at == moving.size
       or may_follow(names, with_inserted(staying, moves), at + passed, moving[at])
 
     spec list = with_inserted(staying, moves)
-    while passed < staying.size and names[staying[passed]] <= names[from] {
-      invariant 0 <= passed <= staying.size
-      invariant is_merged_until(names, list, at, staying, passed)
-      invariant may_follow(names, list, at + passed, from)
-
-      passed += 1
-    }
+    while passed < staying.size and names[staying[passed]] <= names[from] { passed += 1 }
 
     moves.push(Move { from, to: at + passed })
-    prove with_inserted(staying, moves) == list[..at + passed] + [from] + list[at + passed..]
     proof insertion_keeps_order(names, list, at, staying, passed, from)
   }
 
@@ -136,8 +123,10 @@ fn longest_sorted_subsequence(names: [Name]) -> List<Int> {
   spec var depths = List<Int>()
   for at, name in names {
     invariant previous.size == at and depths.size == at
-    invariant are_least_ends(names, ends, depths)
     invariant are_links(names, previous, depths)
+
+    // These two are why no sorted subsequence can have more names than `ends`.
+    invariant are_least_ends(names, ends, depths)
     invariant depths_rise(names, depths)
 
     extended = ends.partition_point(end => names[end] <= name)

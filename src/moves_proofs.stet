@@ -54,12 +54,6 @@ proof fn dealing_keeps_piles(names: [Name], ends: [Int], depths: [Int], depth: I
   claim if depth < ends.size {
     are_least_ends(names, ends.with_item_at(depth, depths.size), depths + [depth])
   }
-
-  prove every k in 0..depth { names[ends[k]] <= names[depths.size] }
-  prove every k in depth..ends.size { names[depths.size] < names[ends[k]] }
-  prove every i in 0..depths.size {
-    if names[i] <= names[depths.size] { depths[i] < depth }
-  }
 }
 
 proof fn none_is_longer(names: [Name], depths: [Int], count: Int, positions: [Int]) {
@@ -145,9 +139,6 @@ proof fn the_rest_are_untouched(size: Int, staying: [Int], moves: [Move]) {
 
   moving = moves.map(move => Int(move.from))
   permutation_distinct(staying + moving, range_list(0, size), at => at)
-  prove every at in staying { not moving.has(at) and 0 <= at < size }
-  prove every at in staying { untouched(size, moves).has(at) }
-  prove every at in untouched(size, moves) { staying.has(at) }
   same_members_sorted(untouched(size, moves), staying, (a, b) => a < b)
 }
 
@@ -158,7 +149,6 @@ proof fn only_one_order(names: [Name], positions: [Int], sorted: [Name]) {
   claim positions.map(at => names[at]) == sorted
 
   permutation_map(positions, range_list(0, names.size), at => names[at])
-  prove range_list(0, names.size).map(at => names[at]) == names
   prove is_permutation(sorted, positions.map(at => names[at]))
   permutation_sorted(sorted, positions.map(at => names[at]), (a, b) => a < b)
 }

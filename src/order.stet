@@ -94,7 +94,6 @@ fn sort_key(name: [u8], ranking: Ranking) -> List<u8> {
       is_negative = at > 0 and name[at - 1] == '-' and is_sign(name, at - 1)
       key.push(ranking['0'])
       add_number(edit key, name[at..end], is_negative)
-      proof number_extends_key(name, at, end, ranking)
       at = end
     } else {
       if character_rank(name, at, ranking) is some(rank) { key.push(rank) }
@@ -150,11 +149,7 @@ fn without_padding(digits: [u8]) -> [u8] {
   claim result == unpadded(digits)
 
   var start = 0
-  while start < digits.size and digits[start] == '0' {
-    invariant start <= digits.size and unpadded(digits[start..]) == unpadded(digits)
-
-    start += 1
-  }
+  while start < digits.size and digits[start] == '0' { start += 1 }
 
   digits[start..]
 }

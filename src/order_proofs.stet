@@ -63,17 +63,6 @@ spec fn key_until(name: [u8], end: Int, ranking: Ranking) -> [u8] {
   key_until(name, start, ranking) + [ranking['0']] + number
 }
 
-proof fn number_extends_key(name: [u8], start: Int, end: Int, ranking: Ranking) {
-  require is_number_at(name, start, end)
-
-  claim key_until(name, end, ranking)
-    == key_until(name, start, ranking)
-      + [ranking['0']]
-      + number_key(unpadded(name[start..end]), has_minus_before(name, start))
-
-  prove digits_start(name, end) == start
-}
-
 proof fn key_only_grows(name: [u8], at: Int, end: Int, ranking: Ranking) {
   require is_boundary(name, at), at <= end <= name.size
   decreases end
@@ -82,7 +71,6 @@ proof fn key_only_grows(name: [u8], at: Int, end: Int, ranking: Ranking) {
 
   if at < end {
     if is_digit_at(name, end - 1) {
-      prove at <= digits_start(name, end) < end
       key_only_grows(name, at, digits_start(name, end), ranking)
     } else {
       key_only_grows(name, at, end - 1, ranking)
@@ -99,12 +87,8 @@ proof fn same_start_has_same_key(a: [u8], b: [u8], end: Int, ranking: Ranking) {
 
   if is_digit_at(a, end - 1) {
     start = digits_start(a, end)
-    prove digits_start(b, end) == start
-    prove a[start..end] == b[start..end]
-    prove has_minus_before(a, start) == has_minus_before(b, start)
     same_start_has_same_key(a, b, start, ranking)
   } else if end > 0 {
-    prove character_key(a, end - 1, ranking) == character_key(b, end - 1, ranking)
     same_start_has_same_key(a, b, end - 1, ranking)
   }
 }
@@ -115,10 +99,7 @@ proof fn leading_zero_adds_nothing(digits: [u8]) {
 
   claim value_of_digits(digits[1..], 10) == value_of_digits(digits, 10)
 
-  if digits.size > 1 {
-    leading_zero_adds_nothing(digits[..digits.size - 1])
-    prove digits[..digits.size - 1][1..] == digits[1..][..digits.size - 2]
-  }
+  if digits.size > 1 { leading_zero_adds_nothing(digits[..digits.size - 1]) }
 }
 
 proof fn padding_adds_nothing(digits: [u8]) {
@@ -168,11 +149,7 @@ proof fn lower_digit_is_less(a: [u8], b: [u8], at: Int) {
   claim value_of_digits(a, 10) < value_of_digits(b, 10)
 
   last = a.size - 1
-  if at < last {
-    lower_digit_is_less(a[..last], b[..last], at)
-  } else {
-    prove a[..last] == b[..last]
-  }
+  if at < last { lower_digit_is_less(a[..last], b[..last], at) }
 }
 
 // Where the keys of two numbers first differ.
@@ -189,10 +166,7 @@ proof fn number_keys_go_by_value(a: [u8], b: [u8]) {
   if b.size < a.size { shorter_is_less(b, a) }
   if a.size == b.size {
     at = shared_size(a, b, 0)
-    prove a != b
-    prove at < a.size
     if b[at] < a[at] { lower_digit_is_less(b, a, at) }
-    prove is_lower_at(a, b, at)
   }
 }
 
@@ -221,7 +195,6 @@ proof fn lower_value_has_lower_key(
   claim key_until(a, a.size, ranking).less(key_until(b, b.size, ranking))
 
   is_negative = has_minus_before(a, start)
-  prove every at in 0..start { a[at] == b[at] }
   prove has_minus_before(b, start) == is_negative
   padding_adds_nothing(a[start..a_end])
   padding_adds_nothing(b[start..b_end])
@@ -230,8 +203,6 @@ proof fn lower_value_has_lower_key(
   if is_negative { number_keys_go_by_value(y, x) } else { number_keys_go_by_value(x, y) }
 
   same_start_has_same_key(a, b, start, ranking)
-  number_extends_key(a, start, a_end, ranking)
-  number_extends_key(b, start, b_end, ranking)
   key_only_grows(a, a_end, a.size, ranking)
   key_only_grows(b, b_end, b.size, ranking)
   lower_part_decides(
