@@ -56,7 +56,7 @@ fn print_report(files: Files, sections: [Section], limit: Size?) {
   saved = files.map(file => read_list(file))
   io.with_stdout(add => {
     for at, names in saved {
-      add("list {report.quoted(system.raw_name_bytes("{files[at]}"))}\n")
+      add("list {report.quoted(system.raw_name_bytes(files[at].text()))}\n")
       for section in sections {
         match section {
           :pairs => report.write_pairs(names, limit, add)

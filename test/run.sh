@@ -12,3 +12,9 @@ code=0
 "$PROGRAM" sort latin1 > /dev/full 2> errors || code=$?
 test "$code" = 3
 grep -q 'the output is incomplete' errors
+
+# A file's name needn't be UTF-8 either, and it's escaped just once.
+odd=$(printf 'l\351\033')
+cp latin1 "$odd"
+"$PROGRAM" moves "$odd" > moves
+test "$(head -n 1 moves)" = 'list "l\xe9\x1b"'
