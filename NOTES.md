@@ -16,3 +16,12 @@ SPEC.md leaves these open. Each says what the program does today.
 5. Making the reported moves turns my saved list into the new order.
 6. No other way of getting there touches fewer items.
 7. Every differing pair and every circle that's reported is real, and none is missed.
+
+## Other rules
+- A name is any bytes but zero, and needn't be UTF-8. A zero byte is refused with its line number, since the C code would stop there.
+- An empty line is an item, and so is each repeat of a name. Pairs and circles count a repeated name once, and never mix two lists.
+- Pairs and circles are listed by the new order, so shuffling a list doesn't change them.
+- A byte-order mark and CR LF line endings are dropped on reading. `sort` ends its lines with LF.
+- Reports put names in quotes, and escape quotes, backslashes, control characters and invalid bytes. `sort` prints names as they are.
+- If any list can't be read, nothing is reported. `-` can be given only once.
+- No file is ever changed.
