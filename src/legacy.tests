@@ -1,4 +1,6 @@
 // These tests call the real C code. They pin its faults as well as what it gets right.
+import ./old_model
+import ./samples { Fragment, spelled }
 
 fn verdict(a: Str, b: Str) -> Verdict { verdicts(copy a.bytes, [copy b.bytes])[0] }
 
@@ -33,6 +35,27 @@ test "the ranking is space, punctuation, digits, letters in either case, and the
   ranks = "\t !_~09azé".bytes.first_items(10).map(byte => ranking[byte])
   expect ranks.is_sorted() and Set.of(ranks).size == 10
   expect ranking['A'] == ranking['a'] and ranking['Z'] == ranking['z']
+}
+
+test "every byte has the rank that's written down for it" {
+  expect Legacy.ranking() == old_model.ranking()
+}
+
+test "the comparison follows that ranking, for every two bytes" {
+  names: List<CName> = List.filled_by(255, at => ['x', u8(at + 1), 'y'])
+  for name in names {
+    expect verdicts(name, names) == names.map(other => old_model.verdict(name, other))
+  }
+}
+
+test "each verdict is the model's, whatever else the call asks about" (
+  head: List<Fragment>,
+  tails: List<List<Fragment>>,
+) {
+  names: List<CName> = tails.map(tail => spelled(head + tail).into_bytes())
+  for name in names {
+    expect verdicts(name, names) == names.map(other => old_model.verdict(name, other))
+  }
 }
 
 test "one call answers for names of different lengths" {
