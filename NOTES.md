@@ -7,6 +7,7 @@ SPEC.md leaves these open. Each says what the program does today.
 - **When is `-` a minus?** Only when a digit follows it, and it starts the name or follows a space, a tab, `_`, `(`, `[` or `=`. So `temp -5` is negative, and `file-5` and `2027-01-06` aren't. The same goes for `+`.
 - **What is a separator?** A space, a tab, `-`, `_`, `.` or `/`. A point or a comma is never part of a number, so `1.9` is before `1.10`, as in a version, and `1,000` is before `999`.
 - **What counts as a circle?** Three names of which the old code says A < B, B < C and C < A. A pair that it ties, or whose verdict changes when the two are swapped, is reported among the pairs and is in no circle.
+- **Should letters that look alike be escaped?** They aren't, so that names in any script can be read. A name with a Latin `a` and one with a Cyrillic `а` can look the same in a report.
 
 ## Rules that must always hold
 1. However I shuffle a list, it sorts the same, with no name lost or added.
@@ -22,6 +23,6 @@ SPEC.md leaves these open. Each says what the program does today.
 - An empty line is an item, and so is each repeat of a name. Pairs and circles count a repeated name once, and never mix two lists.
 - Pairs and circles are listed by the new order, so shuffling a list doesn't change them.
 - A byte-order mark and CR LF line endings are dropped on reading. `sort` ends its lines with LF.
-- Reports put names in quotes, and escape quotes, backslashes, control characters and invalid bytes. `sort` prints names as they are.
+- Reports put names in quotes, and escape quotes, backslashes, invalid bytes, control and invisible characters, and every blank but the space. In a name that isn't in Unicode's composed form (NFC), they also escape the accents and whatever else NFC could change. `sort` prints names as they are.
 - If any list can't be read, nothing is reported. `-` can be given only once.
 - No file is ever changed.

@@ -5,6 +5,7 @@ import system
 import ./legacy { Legacy }
 import ./lists
 import ./order { Name }
+import ./quoting { quoted }
 import ./report
 
 // Sorts item 2 before item 10. A FILE has one name on each line, and - is standard input.
@@ -56,7 +57,7 @@ fn print_report(files: Files, sections: [Section], limit: Size?) {
   saved = files.map(file => read_list(file))
   io.with_stdout(add => {
     for at, names in saved {
-      add("list {report.quoted(system.raw_name_bytes(files[at].text()))}\n")
+      add("list {quoted(system.raw_name_bytes(files[at].text()))}\n")
       for section in sections {
         match section {
           :pairs => report.write_pairs(names, limit, add)

@@ -93,6 +93,19 @@ test "report has all three parts, and --show never hides a move" with scenarios 
   })
 }
 
+test "names that differ by a zero-width space can be told apart in a report" with scenarios {
+  expected = """
+    list "-"
+      move "a\\xe2\\x80\\x8bb" from line 1 to line 2
+      items to move: 1 of 3
+
+    """
+  with_tool(() => {
+    expect run_command("moves -", input: "a\u{200b}b\nab\nb\n")
+      == CommandResult { stdout: expected }
+  })
+}
+
 test "bad input and bad arguments exit with 2" with scenarios {
   with_tool(() => {
     expect run_command("moves scans x")
