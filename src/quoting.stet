@@ -6,19 +6,98 @@ import unicode
 // letter, as e followed by an accent is. Letters that only resemble each other, such as the Latin
 // and the Cyrillic a, are left as they are, so that names in any script can be read.
 pub fn quoted(name: [u8]) -> Text {
+  // The name can be read back, so two different names never give the same text.
+  claim spells(result.bytes, name)
+
   is_composed = is_in_nfc(name)
   var text = "\"", at = 0
   while at < name.size {
-    if name.decode_char(at) is some((char, size)) and is_plain(char, is_composed) {
-      text.push_char(char)
-      at += size
+    invariant text.size >= 1 and text.bytes[0] == '"' and 0 <= at <= name.size
+    invariant unescaped(text.bytes[1..]) == some(name[..at])
+
+    spec before = text.bytes[1..]
+    if plain_character(name, at, is_composed) is some(character) {
+      text.add(character)
+      proof plain_bytes_stand_for_themselves(character.bytes)
+      proof pieces_join(before, character.bytes)
+      at += character.size
     } else {
-      text.add(codec.escape_bytes(name[at..at + 1]))
+      piece = escaped(name[at])
+      text.add(piece)
+      proof pieces_join(before, piece.bytes)
       at += 1
     }
   }
 
   text + "\""
+}
+
+spec fn spells(text: [u8], name: [u8]) -> Bool {
+  text.size >= 2
+    and text[0] == '"'
+    and text[text.size - 1] == '"'
+    and unescaped(text[1..text.size - 1]) == some(name)
+}
+
+// What a reader makes of the text between the quotes. It's none if a quote there would end it
+// early.
+spec fn unescaped(text: [u8]) -> [u8]? {
+  decreases text.size
+
+  if text.size == 0 { return some([]) }
+  (byte, size) = try first_byte(text)
+  some([byte] + try unescaped(text[size..]))
+}
+
+// The byte that the start of `text` stands for, and how many bytes spell it.
+spec fn first_byte(text: [u8]) -> (u8, Int)? {
+  claim if result is some((_, size)) { 1 <= size <= text.size }
+
+  match text {
+    ['\\', 'x', high, low, ..] => (u8(16 * (try hex_value(high)) + (try hex_value(low))), 4)
+    ['\\', 't', ..] => ('\t', 2)
+    ['\\', 'n', ..] => ('\n', 2)
+    ['\\', 'r', ..] => ('\r', 2)
+    ['\\', '\\', ..] => ('\\', 2)
+    ['\\', '"', ..] => ('"', 2)
+    [] | ['\\', ..] | ['"', ..] => none
+    [byte, ..] => (byte, 1)
+  }
+}
+
+spec fn hex_value(digit: u8) -> Int? {
+  match digit {
+    '0'..='9' => digit - '0'
+    'a'..='f' => digit - 'a' + 10
+    else => none
+  }
+}
+
+// Returns the character at `at`, unless it has to be escaped.
+fn plain_character(name: [u8], at: Int, is_name_composed: Bool) -> Str? {
+  claim if result is some(text) {
+    0 <= at
+      and at + text.size <= name.size
+      and text.bytes == name[at..at + text.size]
+      and every byte in text.bytes { byte is not '"' | '\\' }
+  }
+
+  (char, size) = try name.decode_char(at)
+  if name[at] is '"' | '\\' or not is_plain(char, is_name_composed) { return none }
+  name[at..at + size].utf8()
+}
+
+fn escaped(byte: u8) -> Text {
+  claim unescaped(result.bytes) == some([byte])
+
+  match byte {
+    '\t' => `\t`
+    '\n' => `\n`
+    '\r' => `\r`
+    '\\' => `\\`
+    '"' => `\"`
+    else => `\x` + codec.hex([byte])
+  }
 }
 
 fn is_in_nfc(name: [u8]) -> Bool {
@@ -29,7 +108,7 @@ fn is_in_nfc(name: [u8]) -> Bool {
 
 // Many scripts need their marks, so those are only escaped in a name that NFC would change.
 fn is_plain(char: Char, is_name_composed: Bool) -> Bool {
-  if char is ' '..='~' { return char is not '"' | '\\' }
+  if char is ' '..='~' { return true }
   is_visible(char) and (is_name_composed or not may_change_in_nfc(char))
 }
 
@@ -44,4 +123,21 @@ fn may_change_in_nfc(char: Char) -> Bool {
   char is '\u{1161}'..='\u{11c2}' | '\u{16d67}'
     or unicode.category(char) is :nonspacing_mark | :spacing_mark | :enclosing_mark
     or not is_in_nfc("{char}")
+}
+
+proof fn pieces_join(a: [u8], b: [u8]) {
+  decreases a.size
+
+  claim if unescaped(a) is some(x) and unescaped(b) is some(y) { unescaped(a + b) == some(x + y) }
+
+  if first_byte(a) is some((_, size)) { pieces_join(a[size..], b) }
+}
+
+proof fn plain_bytes_stand_for_themselves(text: [u8]) {
+  require every byte in text { byte is not '"' | '\\' }
+  decreases text.size
+
+  claim unescaped(text) == some(text)
+
+  if text.size > 0 { plain_bytes_stand_for_themselves(text[1..]) }
 }

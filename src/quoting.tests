@@ -9,6 +9,13 @@ test "quotes, backslashes, control characters and invalid bytes are escaped" {
   expect quoted("\r\n\x7f") == `"\r\n\x7f"`
 }
 
+test "a lone byte is escaped as std would escape it, apart from the apostrophe" {
+  for code in 0..256 {
+    expected = if code == '\'' { "'" } else { codec.escape_bytes([u8(code)]) }
+    expect quoted([u8(code)]) == "\"{expected}\""
+  }
+}
+
 test "an invisible character is escaped" {
   expect quoted("a\u{200b}b") == `"a\xe2\x80\x8bb"`
 
