@@ -1,6 +1,6 @@
 // The new order. Each name gets a key, and names compare as their keys' bytes do, so there can be
 // no circles. A key has a part for each number, each run of separators and each other character.
-part order_proofs
+part order_rules, order_proofs
 
 import ./legacy { CName, Ranking }
 
@@ -11,7 +11,7 @@ pub Name is Ordered
 
 pub fn Name.new(take bytes: CName, ranking: Ranking) -> Name {
   claim result.bytes == old bytes
-  claim result.key == key_until(old bytes, (old bytes).size, ranking)
+  claim result.key == key_of(parts(old bytes, ranking))
 
   Name { key: sort_key(bytes, ranking), bytes }
 }
@@ -34,46 +34,6 @@ pub proof fn has_no_circles_or_ties(a: Name, b: Name, c: Name) {
   claim if a.bytes != b.bytes { a < b or b < a }
 }
 
-// Whether name[start..end] is a whole run of digits.
-spec fn is_number_at(name: [u8], start: Int, end: Int) -> Bool {
-  0 <= start < end <= name.size
-    and (every at in start..end { '0' <= name[at] <= '9' })
-    and (start == 0 or not '0' <= name[start - 1] <= '9')
-    and (end == name.size or not '0' <= name[end] <= '9')
-}
-
-spec fn has_minus_before(name: [u8], start: Int) -> Bool {
-  0 < start <= name.size
-    and name[start - 1] == '-'
-    and (start == 1 or name[start - 2] is ' ' | '\t' | '_' | '(' | '[' | '=')
-}
-
-// A spec function's numbers have no limit, so this is exact for any length.
-spec fn value_at(name: [u8], start: Int, end: Int) -> Int {
-  require 0 <= start <= end <= name.size
-
-  magnitude = value_of_digits(name[start..end], 10)
-  if has_minus_before(name, start) { -magnitude } else { magnitude }
-}
-
-// Of two names that are the same up to a run of digits, the one with the lower value goes first,
-// whatever follows.
-pub proof fn numbers_go_by_value(
-  a: CName,
-  b: CName,
-  start: Int,
-  a_end: Int,
-  b_end: Int,
-  ranking: Ranking,
-) {
-  require is_number_at(a, start, a_end), is_number_at(b, start, b_end), a[..start] == b[..start]
-  require value_at(a, start, a_end) < value_at(b, start, b_end)
-
-  claim Name(a, ranking) < Name(b, ranking)
-
-  lower_value_has_lower_key(a, b, start, a_end, b_end, ranking)
-}
-
 fn is_separator(byte: u8) -> Bool { byte is ' ' | '\t' | '-' | '_' | '.' | '/' }
 fn may_precede_sign(byte: u8) -> Bool { byte is ' ' | '\t' | '_' | '(' | '[' | '=' }
 
@@ -83,20 +43,22 @@ fn is_sign(name: [u8], at: Int) -> Bool {
 }
 
 fn sort_key(name: [u8], ranking: Ranking) -> List<u8> {
-  claim result == key_until(name, name.size, ranking)
+  claim result == key_of(parts(name, ranking))
 
   var key = List<u8>(), at = 0
   while at < name.size {
-    invariant is_boundary(name, at) and key == key_until(name, at, ranking)
+    invariant is_boundary(name, at) and key == key_of(parts_until(name, at, ranking))
 
     if name[at].is_digit() {
       end = digits_end(name, at)
       is_negative = at > 0 and name[at - 1] == '-' and is_sign(name, at - 1)
       key.push(ranking['0'])
       add_number(edit key, name[at..end], is_negative)
+      proof number_adds_its_key(name, at, end, ranking)
       at = end
     } else {
       if character_rank(name, at, ranking) is some(rank) { key.push(rank) }
+      proof character_adds_its_key(name, at, ranking)
       at += 1
     }
   }

@@ -1,8 +1,6 @@
-// Why numbers go by value. Two names that are the same up to a number have keys that are the same
-// up to its part, and the lower number's part is lower at the first byte where they differ.
+// Why keys compare as their names' parts do. Lists that start with the same parts have keys that
+// start the same, and a lower part has a key that's lower at the first byte where the two differ.
 part of order
-
-spec fn is_digit_at(name: [u8], at: Int) -> Bool { 0 <= at < name.size and '0' <= name[at] <= '9' }
 
 spec fn are_digits(bytes: [u8]) -> Bool {
   every at in 0..bytes.size { '0' <= bytes[at] <= '9' }
@@ -15,15 +13,6 @@ spec fn is_unpadded(digits: [u8]) -> Bool {
 // Whether `at` is a position that isn't inside a run of digits.
 spec fn is_boundary(name: [u8], at: Int) -> Bool {
   0 <= at <= name.size and not (is_digit_at(name, at - 1) and is_digit_at(name, at))
-}
-
-// Where the digits that end at `end` begin.
-spec fn digits_start(name: [u8], end: Int) -> Int {
-  decreases end
-  claim result <= end and (end < 0 or result >= 0) and not is_digit_at(name, result - 1)
-  claim every at in result..end { is_digit_at(name, at) }
-
-  if is_digit_at(name, end - 1) { digits_start(name, end - 1) } else { end }
 }
 
 spec fn unpadded(digits: [u8]) -> [u8] {
@@ -40,56 +29,104 @@ spec fn number_key(digits: [u8], is_negative: Bool) -> [u8] {
   }
 }
 
-spec fn character_key(name: [u8], at: Int, ranking: Ranking) -> [u8] {
-  require 0 <= at < name.size
+// A number's digits with no padding, so zero has none.
+spec fn digits_of(number: Int) -> [u8] {
+  decreases number
+  claim is_unpadded(result) and value_of_digits(result, 10) == max(number, 0)
 
-  may_be_sign = name[at] is '-' | '+' and (at == 0 or may_precede_sign(name[at - 1]))
-  if may_be_sign and is_digit_at(name, at + 1) { return [] }
-  if not is_separator(name[at]) { return [ranking[name[at]]] }
-  if at > 0 and is_separator(name[at - 1]) { [] } else { [ranking[' ']] }
+  if number <= 0 { [] } else { digits_of(number / 10) + [u8('0' + number % 10)] }
 }
 
-// The parts of a name's key that come from its first `end` bytes.
-spec fn key_until(name: [u8], end: Int, ranking: Ranking) -> [u8] {
-  decreases end
+spec fn value_key(value: Int) -> [u8] {
+  if value < 0 { number_key(digits_of(-value), true) } else { number_key(digits_of(value), false) }
+}
 
-  if not 0 < end <= name.size { return [] }
-  if not is_digit_at(name, end - 1) {
-    return key_until(name, end - 1, ranking) + character_key(name, end - 1, ranking)
+spec fn part_key(part: Part) -> [u8] {
+  if part.number is some(value) { [part.rank] + value_key(value) } else { [part.rank] }
+}
+
+spec fn key_of(list: [Part]) -> [u8] {
+  decreases list.size
+
+  if list.size == 0 {
+    []
+  } else {
+    key_of(list[..list.size - 1]) + part_key(list[list.size - 1])
   }
-
-  start = digits_start(name, end)
-  number = number_key(unpadded(name[start..end]), has_minus_before(name, start))
-  key_until(name, start, ranking) + [ranking['0']] + number
 }
 
-proof fn key_only_grows(name: [u8], at: Int, end: Int, ranking: Ranking) {
+proof fn number_adds_its_key(name: [u8], start: Int, end: Int, ranking: Ranking) {
+  require is_number_at(name, start, end)
+
+  claim key_of(parts_until(name, end, ranking))
+    == key_of(parts_until(name, start, ranking))
+      + [ranking['0']]
+      + number_key(unpadded(name[start..end]), has_minus_before(name, start))
+
+  padding_adds_nothing(name[start..end])
+  value_has_one_spelling(unpadded(name[start..end]))
+  prove digits_start(name, end) == start
+  prove value_key(value_at(name, start, end))
+    == number_key(unpadded(name[start..end]), has_minus_before(name, start))
+}
+
+proof fn character_adds_its_key(name: [u8], at: Int, ranking: Ranking) {
+  require 0 <= at < name.size, not is_digit_at(name, at)
+
+  claim key_of(parts_until(name, at + 1, ranking))
+    == key_of(parts_until(name, at, ranking))
+      + if character_parts(name, at, ranking) is [part] { [part.rank] } else { [] }
+}
+
+proof fn key_only_grows(list: [Part], count: Int) {
+  require 0 <= count <= list.size
+  decreases list.size
+
+  claim key_of(list[..count]).is_prefix_of(key_of(list))
+
+  if count < list.size { key_only_grows(list[..list.size - 1], count) }
+}
+
+proof fn parts_only_grow(name: [u8], at: Int, end: Int, ranking: Ranking) {
   require is_boundary(name, at), at <= end <= name.size
   decreases end
 
-  claim key_until(name, at, ranking).is_prefix_of(key_until(name, end, ranking))
+  claim parts_until(name, at, ranking).is_prefix_of(parts_until(name, end, ranking))
 
   if at < end {
     if is_digit_at(name, end - 1) {
-      key_only_grows(name, at, digits_start(name, end), ranking)
+      parts_only_grow(name, at, digits_start(name, end), ranking)
     } else {
-      key_only_grows(name, at, end - 1, ranking)
+      parts_only_grow(name, at, end - 1, ranking)
     }
   }
 }
 
-proof fn same_start_has_same_key(a: [u8], b: [u8], end: Int, ranking: Ranking) {
+proof fn same_start_has_same_parts(a: [u8], b: [u8], end: Int, ranking: Ranking) {
   require 0 <= end <= a.size, end <= b.size, every at in 0..end { a[at] == b[at] }
   require is_digit_at(a, end) == is_digit_at(b, end)
   decreases end
 
-  claim key_until(a, end, ranking) == key_until(b, end, ranking)
+  claim parts_until(a, end, ranking) == parts_until(b, end, ranking)
 
   if is_digit_at(a, end - 1) {
     start = digits_start(a, end)
-    same_start_has_same_key(a, b, start, ranking)
+    prove digits_start(b, end) == start and a[start..end] == b[start..end]
+    same_start_has_same_parts(a, b, start, ranking)
   } else if end > 0 {
-    same_start_has_same_key(a, b, end - 1, ranking)
+    same_start_has_same_parts(a, b, end - 1, ranking)
+  }
+}
+
+proof fn value_has_one_spelling(digits: [u8]) {
+  require is_unpadded(digits)
+  decreases digits.size
+
+  claim digits_of(value_of_digits(digits, 10)) == digits
+
+  if digits.size > 0 {
+    shorter_is_less([], digits)
+    value_has_one_spelling(digits[..digits.size - 1])
   }
 }
 
@@ -181,36 +218,62 @@ proof fn lower_part_decides(head: [u8], a: [u8], b: [u8], at: Int, a_key: [u8], 
   less_past(a_key, b_key, head.size + at)
 }
 
-proof fn lower_value_has_lower_key(
-  a: [u8],
-  b: [u8],
-  start: Int,
-  a_end: Int,
-  b_end: Int,
-  ranking: Ranking,
-) {
-  require is_number_at(a, start, a_end), is_number_at(b, start, b_end), a[..start] == b[..start]
-  require value_at(a, start, a_end) < value_at(b, start, b_end)
+// Where the keys of two values first differ.
+spec fn deciding_value_byte(a: Int, b: Int) -> Int {
+  if a >= 0 { return deciding_byte(digits_of(a), digits_of(b)) }
+  if b < 0 { deciding_byte(digits_of(-b), digits_of(-a)) } else { 0 }
+}
 
-  claim key_until(a, a.size, ranking).less(key_until(b, b.size, ranking))
+proof fn value_keys_go_by_value(a: Int, b: Int) {
+  require a < b
 
-  is_negative = has_minus_before(a, start)
-  prove has_minus_before(b, start) == is_negative
-  padding_adds_nothing(a[start..a_end])
-  padding_adds_nothing(b[start..b_end])
-  x = unpadded(a[start..a_end])
-  y = unpadded(b[start..b_end])
-  if is_negative { number_keys_go_by_value(y, x) } else { number_keys_go_by_value(x, y) }
+  claim is_lower_at(value_key(a), value_key(b), deciding_value_byte(a, b))
 
-  same_start_has_same_key(a, b, start, ranking)
-  key_only_grows(a, a_end, a.size, ranking)
-  key_only_grows(b, b_end, b.size, ranking)
-  lower_part_decides(
-    key_until(a, start, ranking) + [ranking['0']],
-    number_key(x, is_negative),
-    number_key(y, is_negative),
-    if is_negative { deciding_byte(y, x) } else { deciding_byte(x, y) },
-    key_until(a, a.size, ranking),
-    key_until(b, b.size, ranking),
+  if a >= 0 { number_keys_go_by_value(digits_of(a), digits_of(b)) }
+  if b < 0 { number_keys_go_by_value(digits_of(-b), digits_of(-a)) }
+}
+
+proof fn keys_go_by_parts(a: [Part], b: [Part], at: Int) {
+  require goes_first_at(a, b, at)
+
+  claim key_of(a).less(key_of(b))
+
+  head = key_of(b[..at])
+  key_only_grows(b, at + 1)
+  prove key_of(b[..at + 1]) == head + part_key(b[at])
+  if at == a.size {
+    prove key_of(a) == head
+    less_past(key_of(a), key_of(b), head.size)
+  } else {
+    key_only_grows(a, at + 1)
+    prove key_of(a[..at + 1]) == head + part_key(a[at])
+    if a[at].rank == b[at].rank and a[at].number is some(x) and b[at].number is some(y) {
+      value_keys_go_by_value(x, y)
+      lower_part_decides(
+        head + [a[at].rank],
+        value_key(x),
+        value_key(y),
+        deciding_value_byte(x, y),
+        key_of(a),
+        key_of(b),
+      )
+    } else {
+      lower_part_decides(head, part_key(a[at]), part_key(b[at]), 0, key_of(a), key_of(b))
+    }
+  }
+}
+
+proof fn early_part_decides(a: [u8], a_end: Int, b: [u8], b_end: Int, ranking: Ranking) {
+  require is_boundary(a, a_end), is_boundary(b, b_end), parts_until(a, a_end, ranking).size > 0
+  require goes_first_at(
+    parts_until(a, a_end, ranking),
+    parts_until(b, b_end, ranking),
+    parts_until(a, a_end, ranking).size - 1,
   )
+
+  claim key_of(parts(a, ranking)).less(key_of(parts(b, ranking)))
+
+  parts_only_grow(a, a_end, a.size, ranking)
+  parts_only_grow(b, b_end, b.size, ranking)
+  keys_go_by_parts(parts(a, ranking), parts(b, ranking), parts_until(a, a_end, ranking).size - 1)
 }

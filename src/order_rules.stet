@@ -1,0 +1,120 @@
+// What the new order is, in terms that share nothing with its code. A name is read as a list of
+// parts, and two names go by the first part in which they differ.
+part of order
+
+// A number, a run of separators or another character. A spec's Int has no limit, so a number is
+// exact at any length.
+spec data Part { rank: u8, number: Int? }
+
+spec fn parts(name: [u8], ranking: Ranking) -> [Part] { parts_until(name, name.size, ranking) }
+
+// The parts that come from a name's first `end` bytes. A sign belongs to the number after it.
+spec fn parts_until(name: [u8], end: Int, ranking: Ranking) -> [Part] {
+  decreases end
+
+  if not 0 < end <= name.size { return [] }
+  if not is_digit_at(name, end - 1) {
+    return parts_until(name, end - 1, ranking) + character_parts(name, end - 1, ranking)
+  }
+
+  start = digits_start(name, end)
+  number = Part { rank: ranking['0'], number: value_at(name, start, end) }
+  parts_until(name, start, ranking) + [number]
+}
+
+spec fn character_parts(name: [u8], at: Int, ranking: Ranking) -> [Part] {
+  require 0 <= at < name.size
+
+  if is_sign_at(name, at) { return [] }
+  if not is_separator_at(name, at) { return [Part { rank: ranking[name[at]], number: none }] }
+  if is_separator_at(name, at - 1) { [] } else { [Part { rank: ranking[' '], number: none }] }
+}
+
+spec fn is_digit_at(name: [u8], at: Int) -> Bool { 0 <= at < name.size and '0' <= name[at] <= '9' }
+
+spec fn is_separator_at(name: [u8], at: Int) -> Bool {
+  0 <= at < name.size and name[at] is ' ' | '\t' | '-' | '_' | '.' | '/'
+}
+
+spec fn is_sign_at(name: [u8], at: Int) -> Bool {
+  0 <= at < name.size
+    and name[at] is '-' | '+'
+    and is_digit_at(name, at + 1)
+    and (at == 0 or name[at - 1] is ' ' | '\t' | '_' | '(' | '[' | '=')
+}
+
+// Where the digits that end at `end` begin.
+spec fn digits_start(name: [u8], end: Int) -> Int {
+  decreases end
+  claim result <= end and (end < 0 or result >= 0) and not is_digit_at(name, result - 1)
+  claim every at in result..end { is_digit_at(name, at) }
+
+  if is_digit_at(name, end - 1) { digits_start(name, end - 1) } else { end }
+}
+
+// Whether name[start..end] is a whole run of digits.
+spec fn is_number_at(name: [u8], start: Int, end: Int) -> Bool {
+  0 <= start < end <= name.size
+    and (every at in start..end { '0' <= name[at] <= '9' })
+    and (start == 0 or not '0' <= name[start - 1] <= '9')
+    and (end == name.size or not '0' <= name[end] <= '9')
+}
+
+spec fn has_minus_before(name: [u8], start: Int) -> Bool {
+  0 < start <= name.size
+    and name[start - 1] == '-'
+    and (start == 1 or name[start - 2] is ' ' | '\t' | '_' | '(' | '[' | '=')
+}
+
+spec fn value_at(name: [u8], start: Int, end: Int) -> Int {
+  require 0 <= start <= end <= name.size
+
+  magnitude = value_of_digits(name[start..end], 10)
+  if has_minus_before(name, start) { -magnitude } else { magnitude }
+}
+
+spec fn is_lower_part(a: Part, b: Part) -> Bool {
+  a.rank < b.rank or (a.rank == b.rank and a.number is some(x) and b.number is some(y) and x < y)
+}
+
+// Whether two lists have the same first `at` parts, and then `a` ends or has the lower one.
+spec fn goes_first_at(a: [Part], b: [Part], at: Int) -> Bool {
+  0 <= at <= a.size
+    and at < b.size
+    and a[..at] == b[..at]
+    and (at == a.size or is_lower_part(a[at], b[at]))
+}
+
+// The first part that differs decides, whatever follows it.
+pub proof fn names_go_by_their_parts(a: CName, b: CName, at: Int, ranking: Ranking) {
+  require goes_first_at(parts(a, ranking), parts(b, ranking), at)
+
+  claim Name(a, ranking) < Name(b, ranking)
+
+  keys_go_by_parts(parts(a, ranking), parts(b, ranking), at)
+}
+
+pub proof fn names_that_read_alike_go_by_bytes(a: CName, b: CName, ranking: Ranking) {
+  require parts(a, ranking) == parts(b, ranking)
+
+  claim (Name(a, ranking) < Name(b, ranking)) == (a < b)
+}
+
+// Of two names that are the same up to a run of digits, the one with the lower value goes first,
+// whatever follows.
+pub proof fn numbers_go_by_value(
+  a: CName,
+  b: CName,
+  start: Int,
+  a_end: Int,
+  b_end: Int,
+  ranking: Ranking,
+) {
+  require is_number_at(a, start, a_end), is_number_at(b, start, b_end), a[..start] == b[..start]
+  require value_at(a, start, a_end) < value_at(b, start, b_end)
+
+  claim Name(a, ranking) < Name(b, ranking)
+
+  same_start_has_same_parts(a, b, start, ranking)
+  early_part_decides(a, a_end, b, b_end, ranking)
+}
