@@ -14,6 +14,12 @@ test "numbers go by value, whatever their length and padding" {
   expect rises(["2 z", "02 zz", "10 a"])
 }
 
+test "case, separators and earlier padding don't hide a number" {
+  expect rises(["item 1", "Item 2", "item 10", "ITEM_11", "Item - 100"])
+  expect rises(["disc 1 track 1", "disc 01 track 2", "disc 1 track 10", "disc 001 track 11"])
+  expect rises(["t -10", "T_-3", "t 2", "t +3", "T-4"])
+}
+
 test "a sign counts only where a number could begin a word" {
   expect rises(["-100", "-20", "-3", "0", "+1", "2", "+10"])
   before = each("t ", "t\t", "t_", "t(", "t[", "t=")

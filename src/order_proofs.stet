@@ -277,3 +277,15 @@ proof fn early_part_decides(a: [u8], a_end: Int, b: [u8], b_end: Int, ranking: R
   parts_only_grow(b, b_end, b.size, ranking)
   keys_go_by_parts(parts(a, ranking), parts(b, ranking), parts_until(a, a_end, ranking).size - 1)
 }
+
+proof fn key_is_the_ranks(name: [u8], end: Int, ranking: Ranking) {
+  require is_only_characters(name), 0 <= end <= name.size
+  decreases end
+
+  claim key_of(parts_until(name, end, ranking)) == name[..end].map(byte => ranking[byte])
+
+  if end > 0 {
+    key_is_the_ranks(name, end - 1, ranking)
+    character_adds_its_key(name, end - 1, ranking)
+  }
+}

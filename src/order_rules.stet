@@ -118,3 +118,80 @@ pub proof fn numbers_go_by_value(
   same_start_has_same_parts(a, b, start, ranking)
   early_part_decides(a, a_end, b, b_end, ranking)
 }
+
+// That holds too if what comes before the numbers only reads alike. It may differ in case, in
+// separators, in the padding of earlier numbers, and in these numbers' own signs.
+pub proof fn numbers_go_by_value_after_like_parts(
+  a: CName,
+  a_start: Int,
+  a_end: Int,
+  b: CName,
+  b_start: Int,
+  b_end: Int,
+  ranking: Ranking,
+) {
+  require is_number_at(a, a_start, a_end), is_number_at(b, b_start, b_end)
+  require parts_until(a, a_start, ranking) == parts_until(b, b_start, ranking)
+  require value_at(a, a_start, a_end) < value_at(b, b_start, b_end)
+
+  claim Name(a, ranking) < Name(b, ranking)
+
+  early_part_decides(a, a_end, b, b_end, ranking)
+}
+
+spec fn starts_with_whole(name: [u8], start: [u8]) -> Bool {
+  start.is_prefix_of(name) and not is_digit_at(name, start.size)
+}
+
+// The next three show that real names meet those conditions, whatever else they end with.
+pub proof fn case_does_not_hide_a_number(a: CName, b: CName, ranking: Ranking) {
+  require starts_with_whole(a, "Item 2"), starts_with_whole(b, "item 10")
+  require ranking['I'] == ranking['i']
+
+  claim Name(a, ranking) < Name(b, ranking)
+
+  prove parts_until(a, 5, ranking) == parts_until(b, 5, ranking) by {
+    unfold parts_until(a, 5, ranking) 6
+    unfold parts_until(b, 5, ranking) 6
+  }
+
+  numbers_go_by_value_after_like_parts(a, 5, 6, b, 5, 7, ranking)
+}
+
+pub proof fn padding_does_not_hide_a_later_number(a: CName, b: CName, ranking: Ranking) {
+  require starts_with_whole(a, "disc 01 track 2"), starts_with_whole(b, "disc 1 track 10")
+
+  claim Name(a, ranking) < Name(b, ranking)
+
+  same_start_has_same_parts(a, b, 5, ranking)
+  prove parts_until(a, 7, ranking) == parts_until(b, 6, ranking)
+  prove parts_until(a, 14, ranking) == parts_until(b, 13, ranking) by {
+    unfold parts_until(a, 14, ranking) 7
+    unfold parts_until(b, 13, ranking) 7
+  }
+
+  numbers_go_by_value_after_like_parts(a, 14, 15, b, 13, 15, ranking)
+}
+
+pub proof fn a_negative_number_goes_first(a: CName, b: CName, ranking: Ranking) {
+  require starts_with_whole(a, "t -3"), starts_with_whole(b, "t 2")
+
+  claim Name(a, ranking) < Name(b, ranking)
+
+  numbers_go_by_value_after_like_parts(a, 3, 4, b, 2, 3, ranking)
+}
+
+spec fn is_only_characters(name: [u8]) -> Bool {
+  every at in 0..name.size { not is_digit_at(name, at) and not is_separator_at(name, at) }
+}
+
+// Names with no numbers or separators go by their bytes' ranks alone.
+pub proof fn characters_keep_their_ranks(a: CName, b: CName, ranking: Ranking) {
+  require is_only_characters(a), is_only_characters(b)
+  require a.map(byte => ranking[byte]).less(b.map(byte => ranking[byte]))
+
+  claim Name(a, ranking) < Name(b, ranking)
+
+  key_is_the_ranks(a, a.size, ranking)
+  key_is_the_ranks(b, b.size, ranking)
+}
