@@ -1,5 +1,7 @@
 // These tests run the real main on a simulated machine, with the real C code.
 import server/scenarios { CommandResult, run_command, start_command }
+import ./report_model
+import ./samples { Fragment, spelled }
 
 const files: [(Str, [u8])] = [("scans", "scan 010\nscan 02\nscan 5\n"), ("zero", "a\nb\0c\n")]
 
@@ -104,6 +106,39 @@ test "names that differ by a zero-width space can be told apart in a report" wit
     expect run_command("moves -", input: "a\u{200b}b\nab\nb\n")
       == CommandResult { stdout: expected }
   })
+}
+
+fn expect_what_the_models_say(names: [Text], limit: Size?) {
+  input = names.map(name => "{name}\n").join("")
+  sorted = report_model.sorted(names)
+  expect run_command("sort -", input: input)
+    == CommandResult { stdout: sorted.map(name => "{name}\n").join("") }
+
+  heading = "list \"-\"\n"
+  printed = run_command("moves -", input: input).stdout
+  lines = printed.lines()
+  count = report_model.fewest_moves(names)
+  expect lines.size == count + 2 and lines[count + 1] == "  items to move: {count} of {names.size}"
+  expect report_model.after_moves(names, lines[1..count + 1]) == some(sorted)
+
+  show = if limit is some(most) { " --show {most}" } else { "" }
+  pairs = report_model.pairs(names, limit)
+  circles = report_model.circles(names, limit)
+  expect run_command("pairs -{show}", input: input) == CommandResult { stdout: heading + pairs }
+  expect run_command("circles -{show}", input: input) == CommandResult { stdout: heading + circles }
+  expect run_command("report -{show}", input: input)
+    == CommandResult { stdout: heading + pairs + circles + printed.trim_prefix(heading) }
+}
+
+type ShortList = List<List<Fragment>> where it.size <= 10
+type SmallLimit = Int where 0 <= it <= 6
+
+test "every command prints what the models say" (spellings: ShortList, limit: SmallLimit?)
+    with scenarios {
+  // These make circles among themselves, and with many of the generated names.
+  circular: List<Text> = ["010", "5", "3000000000", "02", "1500000000"]
+  names = spellings.map(fragments => spelled(fragments)) + circular
+  with_tool(() => expect_what_the_models_say(names, limit))
 }
 
 test "bad input and bad arguments exit with 2" with scenarios {

@@ -1,6 +1,6 @@
-import big
 import random
 import ./legacy { Legacy }
+import ./new_model
 import ./samples { Fragment, spelled }
 
 fn name(text: Str) -> Name { Name(copy text.bytes, Legacy.ranking()) }
@@ -54,51 +54,10 @@ test "other characters rank as the old code ranks them" {
   }
 }
 
-// A slow model of the README's rules, which reads numbers as big integers.
-data Token { rank: u8, value: big.Integer = big.Integer.from_int(0) }
-
-fn tokens(text: Str, ranking: Ranking) -> List<Token> {
-  var found = List<Token>(), rest = text.bytes[..], previous: u8 = ' ', is_in_break = false
-  while rest.first() is some(first) {
-    has_sign = "+-".bytes.has(first) and " \t_([=".bytes.has(previous)
-    unsigned = if has_sign { rest[1..] } else { rest }
-    digits = unsigned[..unsigned.skip(0, ascii_set("0123456789"))]
-    is_break = digits.is_empty() and " \t-_./".bytes.has(first)
-    if not digits.is_empty() {
-      spelling = if first == '-' { "-{digits.utf8_lossy()}" } else { digits.utf8_lossy() }
-      value = big.Integer.parse_decimal(spelling, max_digits: digits.size) else panic("not digits")
-      found.push(Token { rank: ranking['0'], value })
-
-      previous = '0'
-      rest = unsigned[digits.size..]
-    } else {
-      if not is_break { found.push(Token { rank: ranking[first] }) }
-      if is_break and not is_in_break { found.push(Token { rank: ranking[' '] }) }
-      previous = first
-      rest = rest[1..]
-    }
-
-    is_in_break = is_break
-  }
-
-  found
-}
-
-fn model_precedes(a: Str, b: Str, ranking: Ranking) -> Bool {
-  left = tokens(a, ranking)
-  right = tokens(b, ranking)
-  for at in 0..min(left.size, right.size) {
-    if left[at].rank != right[at].rank { return left[at].rank < right[at].rank }
-    if left[at].value != right[at].value { return left[at].value.compare(right[at].value) < 0 }
-  }
-
-  if left.size != right.size { left.size < right.size } else { a < b }
-}
-
 test "the order matches the model" (head: List<Fragment>, a: List<Fragment>, b: List<Fragment>) {
   left = spelled(head + a)
   right = spelled(head + b)
-  expect (name(left) < name(right)) == model_precedes(left, right, Legacy.ranking())
+  expect (name(left) < name(right)) == new_model.precedes(left, right)
 }
 
 test "a shuffled list sorts the same" (spellings: List<List<Fragment>>, seed: u64) {

@@ -1,0 +1,47 @@
+// A slow model of the README's rules, which reads numbers as big integers. It ranks
+// characters as they're written down, and not as the C code does today.
+import big
+import ./legacy { Ranking }
+import ./old_model
+
+const ranking: Ranking = old_model.ranking()
+
+data Token { rank: u8, value: big.Integer = big.Integer.from_int(0) }
+
+fn tokens(text: Str) -> List<Token> {
+  var found = List<Token>(), rest = text.bytes[..], previous: u8 = ' ', is_in_break = false
+  while rest.first() is some(first) {
+    has_sign = "+-".bytes.has(first) and " \t_([=".bytes.has(previous)
+    unsigned = if has_sign { rest[1..] } else { rest }
+    digits = unsigned[..unsigned.skip(0, ascii_set("0123456789"))]
+    is_break = digits.is_empty() and " \t-_./".bytes.has(first)
+    if not digits.is_empty() {
+      spelling = if first == '-' { "-{digits.utf8_lossy()}" } else { digits.utf8_lossy() }
+      value = big.Integer.parse_decimal(spelling, max_digits: digits.size) else panic("not digits")
+      found.push(Token { rank: ranking['0'], value })
+
+      previous = '0'
+      rest = unsigned[digits.size..]
+    } else {
+      if not is_break { found.push(Token { rank: ranking[first] }) }
+      if is_break and not is_in_break { found.push(Token { rank: ranking[' '] }) }
+      previous = first
+      rest = rest[1..]
+    }
+
+    is_in_break = is_break
+  }
+
+  found
+}
+
+pub fn precedes(a: Str, b: Str) -> Bool {
+  left = tokens(a)
+  right = tokens(b)
+  for at in 0..min(left.size, right.size) {
+    if left[at].rank != right[at].rank { return left[at].rank < right[at].rank }
+    if left[at].value != right[at].value { return left[at].value.compare(right[at].value) < 0 }
+  }
+
+  if left.size != right.size { left.size < right.size } else { a < b }
+}
