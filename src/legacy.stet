@@ -29,9 +29,22 @@ table verdict_of(forward: i8, backward: i8) -> Verdict {
   _  | _  => :contradictory
 }
 
+spec fn is_verdict(verdict: Verdict, forward: i8, backward: i8) -> Bool {
+  (verdict == :before) == (forward == -1 and backward == 1)
+    and (verdict == :after) == (forward == 1 and backward == -1)
+    and (verdict == :tie) == (forward == 0 and backward == 0)
+}
+
 // Returns where the old code puts `name` relative to each of `others`.
 pub fn verdicts(name: CName, others: [CName]) -> List<Verdict> {
   claim result.size == others.size
+  claim Legacy.compare_both_ways.calls.size == 1
+  claim any Legacy.compare_both_ways(asked, against) returned answer {
+    asked == name
+      and against == others
+      and answer.size == 2 * others.size
+      and every at in 0..others.size { is_verdict(result[at], answer[2 * at], answer[2 * at + 1]) }
+  }
 
   signs = Legacy.compare_both_ways(name, others)
   List.filled_by(others.size, at => verdict_of(signs[2 * at], signs[2 * at + 1]))

@@ -11,9 +11,27 @@ pub Name is Ordered
 
 pub fn Name.new(take bytes: CName, ranking: Ranking) -> Name {
   claim result.bytes == old bytes
-  claim result.key == key_of(parts(old bytes, ranking))
+  claim result.is_ranked_by(ranking)
 
   Name { key: sort_key(bytes, ranking), bytes }
+}
+
+// Whether `Name.new` made it with this ranking, as it does all the names of one list.
+pub spec fn Name.is_ranked_by(self, ranking: Ranking) -> Bool {
+  @key == key_of(parts(@bytes, ranking))
+}
+
+// The new order, for a proof that has only the names' bytes.
+pub spec fn precedes(a: [u8], b: [u8], ranking: Ranking) -> Bool {
+  a_key = key_of(parts(a, ranking))
+  b_key = key_of(parts(b, ranking))
+  a_key.less(b_key) or (a_key == b_key and a.less(b))
+}
+
+pub proof fn precedes_is_the_new_order(a: Name, b: Name, ranking: Ranking) {
+  require a.is_ranked_by(ranking), b.is_ranked_by(ranking)
+
+  claim (a < b) == precedes(a.bytes, b.bytes, ranking)
 }
 
 pub fn in_new_order(names: [Name]) -> List<Name> {
