@@ -29,23 +29,39 @@ table verdict_of(forward: i8, backward: i8) -> Verdict {
   _  | _  => :contradictory
 }
 
-spec fn is_verdict(verdict: Verdict, forward: i8, backward: i8) -> Bool {
-  (verdict == :before) == (forward == -1 and backward == 1)
-    and (verdict == :after) == (forward == 1 and backward == -1)
-    and (verdict == :tie) == (forward == 0 and backward == 0)
-}
-
 // Returns where the old code puts `name` relative to each of `others`.
 pub fn verdicts(name: CName, others: [CName]) -> List<Verdict> {
   claim result.size == others.size
-  claim Legacy.compare_both_ways.calls.size == 1
-  claim any Legacy.compare_both_ways(asked, against) returned answer {
-    asked == name
-      and against == others
-      and answer.size == 2 * others.size
-      and every at in 0..others.size { is_verdict(result[at], answer[2 * at], answer[2 * at + 1]) }
-  }
+  claim Legacy.compare_both_ways.calls is [call]
+    and call.args.name == name
+    and call.args.others == others
+    and call.result is some(answer)
+    and result == meaning(answer)
 
   signs = Legacy.compare_both_ways(name, others)
   List.filled_by(others.size, at => verdict_of(signs[2 * at], signs[2 * at + 1]))
+}
+
+spec fn meaning(signs: [i8]) -> [Verdict] {
+  range_list(0, signs.size / 2).map(at => {
+    forward = signs[2 * at]
+    if forward != -signs[2 * at + 1] or forward is not -1..=1 { return Verdict.contradictory }
+    if forward < 0 { :before } else if forward > 0 { :after } else { :tie }
+  })
+}
+
+// What the C code has answered so far, with a row for each time that it was asked.
+pub spec fn answers() -> [List<Verdict>] {
+  Legacy.compare_both_ways.calls.map(call => meaning(call.result else []))
+}
+
+// Whether it has been asked about each of the first `count` names in turn, against all the later
+// ones. Its verdict on the names at `low` and `high` is then `answers()[low][high - low - 1]`.
+pub spec fn has_asked(names: [CName], count: Int) -> Bool {
+  calls = Legacy.compare_both_ways.calls
+  calls.size == count and count <= names.size and every low in 0..count {
+    calls[low].args.name == names[low]
+      and calls[low].args.others == names[low + 1..]
+      and answers()[low].size == names.size - low - 1
+  }
 }

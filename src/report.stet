@@ -6,9 +6,9 @@ import ./order { Name }
 import ./pairs
 import ./quoting { quoted }
 
-// Says what's wrong with the old verdict on a pair whose first name goes first in the new order.
-table complaint(verdict: Verdict) -> Str? {
-  :before        => none
+// Says what the old code does with a pair whose first name goes first in the new order.
+table old_treatment(verdict: Verdict) -> Str {
+  :before        => "agrees"
   :after         => "reverses them"
   :tie           => "ties them"
   :contradictory => "contradicts itself"
@@ -17,20 +17,13 @@ table complaint(verdict: Verdict) -> Str? {
 // Lists the pairs on which the orders differ, or just the first `limit`, and counts them all.
 pub fn write_pairs<E>(names: [Name], limit: Size?, add: fn([u8]) fails E) {
   distinct = pairs.distinct_names(names)
-  var agreed = 0, differing = 0
-  pairs.each_verdict(distinct, (first, second, verdict) => {
-    if complaint(verdict) is some(words) {
-      if has_room(differing, limit) {
-        add("  {quoted(distinct[first])} < {quoted(distinct[second])}, but the old code {words}\n")
-      }
-
-      differing += 1
-    } else {
-      agreed += 1
-    }
+  total = pairs.find_differences(distinct, limit, pair => {
+    in_new_order = "{quoted(distinct[pair.first])} < {quoted(distinct[pair.second])}"
+    add("  {in_new_order}, but the old code {old_treatment(pair.verdict)}\n")
   })
 
-  add("  pairs that differ: {differing} of {agreed + differing}{omitted(differing, limit)}\n")
+  pair_count = distinct.size * (distinct.size - 1) / 2
+  add("  pairs that differ: {total} of {pair_count}{omitted(total, limit)}\n")
 }
 
 // Lists the triples that the old code orders in a circle, or just the first `limit`.
@@ -45,10 +38,6 @@ pub fn write_circles<E>(names: [Name], limit: Size?, add: fn([u8]) fails E) {
   })
 
   add("  circles: {total}{omitted(total, limit)}\n")
-}
-
-fn has_room(found: Int, limit: Size?) -> Bool {
-  if limit is some(most) { found < most } else { true }
 }
 
 fn omitted(found: Int, limit: Size?) -> Text {
