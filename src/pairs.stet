@@ -42,16 +42,6 @@ pub proof fn shuffling_changes_no_pair(names: [Name], shuffled: [Name]) {
   order.shuffling_changes_nothing(names, shuffled)
 }
 
-// Calls `visit` with each two positions, the lower first, and where the old code puts the first
-// name relative to the second. It holds only one name's verdicts at a time.
-pub fn each_verdict<E>(names: [CName], visit: fn(Size, Size, Verdict) fails E) {
-  for first, name in names {
-    for offset, verdict in legacy.verdicts(name, names[first + 1..]) {
-      visit(first, first + 1 + offset, verdict)
-    }
-  }
-}
-
 // The new order puts `first` before `second`, and the old code doesn't.
 pub data Difference { first: Size, second: Size, verdict: Verdict }
 

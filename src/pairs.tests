@@ -1,7 +1,7 @@
 import ./legacy { Legacy }
 import ./samples { Fragment, spelled }
 
-test "each pair of different names is asked about once, in the new order" (
+test "each pair that differs is found once, with its names in the new order" (
   spellings: List<List<Fragment>>,
 ) {
   ranking = Legacy.ranking()
@@ -14,9 +14,13 @@ test "each pair of different names is asked about once, in the new order" (
   }
 
   distinct = distinct_names(names)
-  each_verdict(distinct, (first, second, verdict) => {
-    expect expected.swap_remove((distinct[first], distinct[second])) == verdict
+  pair_count = expected.size
+  total = find_differences(distinct, none, pair => {
+    expect pair.verdict != :before
+    expect expected.swap_remove((distinct[pair.first], distinct[pair.second])) == pair.verdict
   })
 
-  expect expected.is_empty()
+  expect expected.values().all(verdict => verdict == :before)
+  expect total == pair_count - expected.size
+  expect pair_count == distinct.size * (distinct.size - 1) / 2
 }

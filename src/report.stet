@@ -29,10 +29,8 @@ pub fn write_pairs<E>(names: [Name], limit: Size?, add: fn([u8]) fails E) {
 // Lists the triples that the old code orders in a circle, or just the first `limit`.
 pub fn write_circles<E>(names: [Name], limit: Size?, add: fn([u8]) fails E) {
   distinct = pairs.distinct_names(names)
-  var verdicts = circles.Verdicts(distinct.size)
-  pairs.each_verdict(distinct, (first, second, verdict) => verdicts.record(first, second, verdict))
   labels = distinct.map(name => quoted(name))
-  total = verdicts.find_circles(limit, circle => {
+  total = circles.old_verdicts(distinct).find_circles(limit, circle => {
     first = labels[circle.first]
     add("  the old code has {first} < {labels[circle.second]} < {labels[circle.third]} < {first}\n")
   })
