@@ -17,9 +17,10 @@ table old_treatment(verdict: Verdict) -> Str {
 // Lists the pairs on which the orders differ, or just the first `limit`, and counts them all.
 pub fn write_pairs<E>(names: [Name], limit: Size?, add: fn([u8]) fails E) {
   distinct = pairs.distinct_names(names)
+  labels = distinct.map(name => quoted(name))
   total = pairs.find_differences(distinct, limit, pair => {
-    in_new_order = "{quoted(distinct[pair.first])} < {quoted(distinct[pair.second])}"
-    add("  {in_new_order}, but the old code {old_treatment(pair.verdict)}\n")
+    words = old_treatment(pair.verdict)
+    add("  {labels[pair.first]} < {labels[pair.second]}, but the old code {words}\n")
   })
 
   pair_count = distinct.size * (distinct.size - 1) / 2
