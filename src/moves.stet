@@ -65,6 +65,18 @@ pub fn fewest_moves(names: [Name]) -> List<Move> {
   moves
 }
 
+// The same, said of the moves themselves: no shorter list of them puts the names in order.
+pub proof fn no_moves_are_fewer(names: [Name], others: [Move]) {
+  require is_in_order(names, after_moves(names.size, others))
+
+  claim if fewest_moves(names) returns plan { plan.size <= others.size }
+
+  staying = untouched(names.size, others)
+  inserting_mends_no_order(names, staying, others)
+  each_move_touches_one(names.size, others)
+  prove can_stay(names, staying)
+}
+
 // Merges the moving items into the staying ones. Each lands after those that were moved before it,
 // and the staying ones that it has passed.
 fn insertions(names: [Name], staying: [Int], moving: [Int]) -> List<Move> {

@@ -152,3 +152,48 @@ proof fn only_one_order(names: [Name], positions: [Int], sorted: [Name]) {
   prove is_permutation(sorted, positions.map(at => names[at]))
   permutation_sorted(sorted, positions.map(at => names[at]), (a, b) => a < b)
 }
+
+proof fn inserting_mends_no_order(names: [Name], list: [Int], moves: [Move]) {
+  require is_in_order(names, with_inserted(list, moves))
+  decreases moves.size
+
+  claim is_in_order(names, list)
+
+  if moves.last() is some(move) {
+    before = with_inserted(list, moves[..moves.size - 1])
+    after = with_inserted(list, moves)
+    if move.to <= before.size {
+      prove every i in 0..before.size {
+        before[i] == after[if i < move.to { i } else { i + 1 }]
+      }
+    }
+
+    inserting_mends_no_order(names, list, moves[..moves.size - 1])
+  }
+}
+
+proof fn each_move_touches_one(size: Int, moves: [Move]) {
+  require size >= 0
+  decreases moves.size
+
+  claim untouched(size, moves).size >= size - moves.size
+
+  if moves.last() is some(last) {
+    earlier = moves[..moves.size - 1]
+    each_move_touches_one(size, earlier)
+    if last.from < size {
+      count_differs_at(
+        range_list(0, size),
+        last.from,
+        at => not moves.any(move => move.from == at),
+        at => not earlier.any(move => move.from == at),
+      )
+    } else {
+      count_same(
+        range_list(0, size),
+        at => not moves.any(move => move.from == at),
+        at => not earlier.any(move => move.from == at),
+      )
+    }
+  }
+}
