@@ -42,8 +42,19 @@ fn read_list(file: cli.FileOrDash) -> List<Name> {
   }
 }
 
+spec fn as_lines(names: [Name]) -> [u8] { names.flat_map(name => name.bytes + ['\n']) }
+
 fn print_sorted(file: cli.FileOrDash) {
-  names = order.in_new_order(read_list(file))
+  claim if succeeds {
+    any read_list(_) returned names { io.printed() == as_lines(order.in_new_order(names)) }
+  }
+
+  print_names(order.in_new_order(read_list(file)))
+}
+
+fn print_names(names: [Name]) {
+  claim if succeeds { io.printed() == as_lines(names) }
+
   io.with_stdout(add => {
     for name in names {
       add(name.bytes)
