@@ -21,6 +21,13 @@ test "repeats and empty lines are items, and line endings aren't part of a name"
   })
 }
 
+test "blanks at a name's ends are kept, and so is a CR or a mark inside the list" with scenarios {
+  with_tool(() => {
+    expect run_command("sort -", input: "b \n\u{feff}a\na\rb\n\tc\n")
+      == CommandResult { stdout: "\tc\na\rb\nb \n\u{feff}a\n" }
+  })
+}
+
 test "moves reports on each list" with scenarios {
   expected = """
     list "scans"
@@ -74,6 +81,41 @@ test "circles shows one that comes from wrapping, and one from padding" with sce
     """
   with_tool(() => {
     expect run_command("circles -", input: input) == CommandResult { stdout: expected }
+  })
+}
+
+test "each list has its own pairs and circles, and its own --show" with scenarios {
+  // Mixed with scans, these two would be in more circles and pairs.
+  input = "scan 03\nscan 011\n"
+  expected = """
+    list "scans"
+      "scan 02" < "scan 010", but the old code reverses them
+      pairs that differ: 1 of 3
+      the old code has "scan 02" < "scan 5" < "scan 010" < "scan 02"
+      circles: 1
+      move "scan 010" from line 1 to line 3
+      items to move: 1 of 3
+    list "-"
+      "scan 03" < "scan 011", but the old code reverses them
+      pairs that differ: 1 of 1
+      circles: 0
+      items to move: 0 of 2
+
+    """
+  with_tool(() => {
+    expect run_command("report scans - --show 1", input: input)
+      == CommandResult { stdout: expected }
+  })
+}
+
+test "pairs and circles escape their names too" with scenarios {
+  input = "\x1b 010\n\x1b 02\n\x1b 5\n"
+  with_tool(() => {
+    expect run_command("report -", input: input).stdout.lines()[1..4] == [
+      `  "\x1b 02" < "\x1b 010", but the old code reverses them`,
+      "  pairs that differ: 1 of 3",
+      `  the old code has "\x1b 02" < "\x1b 5" < "\x1b 010" < "\x1b 02"`,
+    ]
   })
 }
 

@@ -35,13 +35,14 @@ test "a letter that's written another way is escaped, and the rest stays readabl
   expect quoted("q\u{307}\u{323}") == `"q\xcc\x87\xcc\xa3"`
 }
 
-test "no character prints unsafely, invisibly or as its decomposed form does" {
+test "no character prints unsafely, invisibly, as a space or as its decomposed form does" {
   set_time_limit(120s)
   for code in 0..=0x10ffff {
     char = Char.of(u32(code)) else continue
     name = "{char}"
     printed = quoted(name)
-    if char.is_unsafe_to_print() or unicode.is_default_ignorable(char) {
+    is_blank = unicode.trim(name).is_empty()
+    if is_blank or char.is_unsafe_to_print() or unicode.is_default_ignorable(char) {
       expect printed.bytes.all(byte => byte is ' '..='~')
     }
 
