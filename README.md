@@ -50,19 +50,41 @@ punctuation, digits, letters in either case, and last the bytes outside ASCII.
 
 ## What's proved
 
-These hold for all names, whatever ranking the C code gives.
+These hold for all names, whatever ranking and answers the C code gives, in any run that finishes.
 
-- The new order has no circles, and two different names never tie.
-- Sorting loses and adds no name, and gives the same list however the input was shuffled.
-- Of two names that are identical up to a run of digits, the one with the lower value there goes
-  first, however long the runs are and whatever follows. That includes two negative numbers.
-- The moves turn the saved list into the new order, and no other way touches fewer items.
+- **The order.** It has no circles, and two different names never tie. Sorting loses and adds no
+  name, and gives the same list however the input was shuffled. `sort` prints exactly that list.
+- **Numbers.** Of two names that read alike up to a number, the one with the lower value there goes
+  first, however long the numbers are, whatever their signs and padding, and whatever follows. The
+  starts may differ in separators, in the padding of earlier numbers, and in characters of equal
+  rank. So `disc 01 track 2` is before `disc 1 track 10`, `t -3` is before `t 2`, and `Item 2` is
+  before `item 10` as long as the C code ranks `I` with `i`.
+- **Other characters.** Where two names first differ in rank, the lower rank goes first, and so does
+  a name that ends there. Names that read alike to the end go by their bytes. src/order_rules.stet
+  defines how a name is read, apart from the code that does it.
+- **Pairs and circles.** The C code is asked about every two different names of a list, and
+  shuffling the list doesn't change what's asked. By its answers, each pair and circle that's found
+  is real, and is found once. None is missed, or with `--show N`, none of the first N. The count of
+  differing pairs is exact. So is the count of circles, unless it reaches `--show N`.
+- **Moves.** They turn the saved list into the new order, and no other way touches fewer items.
+- **Quoting.** A name can be read back from its quoted text, so no two names share one.
 
 ## What's only tested
 
-- The rest of the new order, against a slow model: numbers with different signs, equal values with
-  different padding, separators, and characters ranking as they did in the old code.
-- That the pairs and circles are real and complete, against trying every pair and triple.
-- The C code, and its faults. It runs in a sandbox, and the number of its answers is checked on
-  every call.
-- Reading the lists, and printing the results, including the moves' line numbers.
+- The C code: the rank of each of the 256 bytes, and the comparison and its faults, against a model
+  in Stet. That includes src/legacy.c, which hands it the names. The proofs take its answers as
+  they come. The order's proof also leaves out a character that ranks with the digits, which the
+  tests show that none does.
+- The count of circles beyond `--show N`, which comes from the bit set library's own counts.
+- Reading the lists, and the report's code that joins the proved parts and words what they find,
+  including the moves' line numbers and the number of all pairs. Each command's whole output is
+  compared with slow models that call no C.
+- Which characters get escaped, so that no name hides an invisible character or an accent that's
+  written another way. Letters that just look alike, such as the Latin and the Cyrillic a, aren't
+  escaped, and can make two names look the same.
+
+## What's checked as it runs
+
+- The number of the C code's answers, on every call. It runs in a sandbox.
+- That a name has no zero byte.
+- That the program only reads the files that it's given, and changes none (package.stet).
