@@ -139,6 +139,7 @@ pub fn Verdicts.find_circles<E>(self, limit: Size?, visit: fn(Circle) fails E) -
 
   var total = 0
   for first, seconds in @seconds {
+    // Every circle that starts at a lower position has been counted.
     invariant @is_tally(total, @circles_until(first).size, limit)
     invariant show.calls.size == shown_count(total, limit)
 

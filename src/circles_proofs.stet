@@ -59,7 +59,6 @@ proof fn listed_seconds(verdicts: Verdicts, first: Int, third: Int, end: Int, li
 
   if end > 0 {
     if verdicts.is_between(first, end - 1, third) {
-      prove listed.size > 0 and listed[listed.size - 1] == end - 1
       listed_seconds(verdicts, first, third, end - 1, listed[..listed.size - 1])
     } else {
       listed_seconds(verdicts, first, third, end - 1, listed)

@@ -74,7 +74,6 @@ pub proof fn no_moves_are_fewer(names: [Name], others: [Move]) {
   staying = untouched(names.size, others)
   inserting_mends_no_order(names, staying, others)
   each_move_touches_one(names.size, others)
-  prove can_stay(names, staying)
 }
 
 // Merges the moving items into the staying ones. Each lands after those that were moved before it,
@@ -87,8 +86,6 @@ fn insertions(names: [Name], staying: [Int], moving: [Int]) -> List<Move> {
 
   var moves = List<Move>(), passed = 0
   for at, from in moving {
-    invariant moves.size == at and 0 <= passed <= staying.size
-
     // The list stays in order after every insertion.
     invariant is_merged_until(names, with_inserted(staying, moves), at, staying, passed)
     invariant at == moving.size
@@ -139,7 +136,7 @@ fn longest_sorted_subsequence(names: [Name]) -> List<Int> {
 
     // These two are why no sorted subsequence can have more names than `ends`.
     invariant are_least_ends(names, ends, depths)
-    invariant depths_rise(names, depths)
+    invariant depths_rise(names, depths)  // The last step of the proof relies on this one.
 
     extended = ends.partition_point(end => names[end] <= name)
     proof dealing_keeps_piles(names, ends, depths, extended)

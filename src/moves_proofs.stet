@@ -149,7 +149,6 @@ proof fn only_one_order(names: [Name], positions: [Int], sorted: [Name]) {
   claim positions.map(at => names[at]) == sorted
 
   permutation_map(positions, range_list(0, names.size), at => names[at])
-  prove is_permutation(sorted, positions.map(at => names[at]))
   permutation_sorted(sorted, positions.map(at => names[at]), (a, b) => a < b)
 }
 
@@ -159,15 +158,7 @@ proof fn inserting_mends_no_order(names: [Name], list: [Int], moves: [Move]) {
 
   claim is_in_order(names, list)
 
-  if moves.last() is some(move) {
-    before = with_inserted(list, moves[..moves.size - 1])
-    after = with_inserted(list, moves)
-    if move.to <= before.size {
-      prove every i in 0..before.size {
-        before[i] == after[if i < move.to { i } else { i + 1 }]
-      }
-    }
-
+  if moves.size > 0 {
     inserting_mends_no_order(names, list, moves[..moves.size - 1])
   }
 }

@@ -65,9 +65,6 @@ proof fn number_adds_its_key(name: [u8], start: Int, end: Int, ranking: Ranking)
 
   padding_adds_nothing(name[start..end])
   value_has_one_spelling(unpadded(name[start..end]))
-  prove digits_start(name, end) == start
-  prove value_key(value_at(name, start, end))
-    == number_key(unpadded(name[start..end]), has_minus_before(name, start))
 }
 
 proof fn character_adds_its_key(name: [u8], at: Int, ranking: Ranking) {
@@ -111,7 +108,6 @@ proof fn same_start_has_same_parts(a: [u8], b: [u8], end: Int, ranking: Ranking)
 
   if is_digit_at(a, end - 1) {
     start = digits_start(a, end)
-    prove digits_start(b, end) == start and a[start..end] == b[start..end]
     same_start_has_same_parts(a, b, start, ranking)
   } else if end > 0 {
     same_start_has_same_parts(a, b, end - 1, ranking)
@@ -124,10 +120,7 @@ proof fn value_has_one_spelling(digits: [u8]) {
 
   claim digits_of(value_of_digits(digits, 10)) == digits
 
-  if digits.size > 0 {
-    shorter_is_less([], digits)
-    value_has_one_spelling(digits[..digits.size - 1])
-  }
+  if digits.size > 0 { value_has_one_spelling(digits[..digits.size - 1]) }
 }
 
 proof fn leading_zero_adds_nothing(digits: [u8]) {
@@ -240,13 +233,8 @@ proof fn keys_go_by_parts(a: [Part], b: [Part], at: Int) {
 
   head = key_of(b[..at])
   key_only_grows(b, at + 1)
-  prove key_of(b[..at + 1]) == head + part_key(b[at])
-  if at == a.size {
-    prove key_of(a) == head
-    less_past(key_of(a), key_of(b), head.size)
-  } else {
+  if at < a.size {
     key_only_grows(a, at + 1)
-    prove key_of(a[..at + 1]) == head + part_key(a[at])
     if a[at].rank == b[at].rank and a[at].number is some(x) and b[at].number is some(y) {
       value_keys_go_by_value(x, y)
       lower_part_decides(
@@ -274,7 +262,7 @@ proof fn early_part_decides(a: [u8], a_end: Int, b: [u8], b_end: Int, ranking: R
   claim key_of(parts(a, ranking)).less(key_of(parts(b, ranking)))
 
   parts_only_grow(a, a_end, a.size, ranking)
-  parts_only_grow(b, b_end, b.size, ranking)
+  parts_only_grow(b, b_end, b.size, ranking)  // What follows can't matter in either name.
   keys_go_by_parts(parts(a, ranking), parts(b, ranking), parts_until(a, a_end, ranking).size - 1)
 }
 
@@ -284,8 +272,5 @@ proof fn key_is_the_ranks(name: [u8], end: Int, ranking: Ranking) {
 
   claim key_of(parts_until(name, end, ranking)) == name[..end].map(byte => ranking[byte])
 
-  if end > 0 {
-    key_is_the_ranks(name, end - 1, ranking)
-    character_adds_its_key(name, end - 1, ranking)
-  }
+  if end > 0 { key_is_the_ranks(name, end - 1, ranking) }
 }

@@ -150,11 +150,6 @@ pub proof fn case_does_not_hide_a_number(a: CName, b: CName, ranking: Ranking) {
 
   claim Name(a, ranking) < Name(b, ranking)
 
-  prove parts_until(a, 5, ranking) == parts_until(b, 5, ranking) by {
-    unfold parts_until(a, 5, ranking) 6
-    unfold parts_until(b, 5, ranking) 6
-  }
-
   numbers_go_by_value_after_like_parts(a, 5, 6, b, 5, 7, ranking)
 }
 
@@ -193,5 +188,5 @@ pub proof fn characters_keep_their_ranks(a: CName, b: CName, ranking: Ranking) {
   claim Name(a, ranking) < Name(b, ranking)
 
   key_is_the_ranks(a, a.size, ranking)
-  key_is_the_ranks(b, b.size, ranking)
+  key_is_the_ranks(b, b.size, ranking)  // So the keys are the two lists that were compared above.
 }

@@ -12,8 +12,8 @@ pub fn quoted(name: [u8]) -> Text {
   is_composed = is_in_nfc(name)
   var text = "\"", at = 0
   while at < name.size {
-    invariant text.size >= 1 and text.bytes[0] == '"' and 0 <= at <= name.size
-    invariant unescaped(text.bytes[1..]) == some(name[..at])
+    // What's been written so far reads back as the part of the name that's done.
+    invariant text.size >= 1 and unescaped(text.bytes[1..]) == some(name[..at])
 
     spec before = text.bytes[1..]
     if plain_character(name, at, is_composed) is some(character) {
