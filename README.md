@@ -30,8 +30,8 @@ A file is one list, with a name on each line, and `-` is standard input. To make
 out all the items that they name, and then put each back at its new line, from the top down.
 
 A long list can have millions of pairs and circles. `--show N` lists just the first N of each, and
-still counts them all. Finding them asks the C code about every pair, which takes a few seconds for
-10,000 names. `sort` and `moves` take about two seconds for a million.
+still counts them all. Finding them asks the C code about every pair, which takes up to about ten
+seconds for 10,000 names. `sort` and `moves` take about two seconds for a million.
 
 It exits with 0 whatever it finds, with 2 for bad arguments or input, and with 3 if output was lost.
 
@@ -59,9 +59,9 @@ These hold for all names, whatever ranking and answers the C code gives, in any 
   starts may differ in separators, in the padding of earlier numbers, and in characters of equal
   rank. So `disc 01 track 2` is before `disc 1 track 10`, `t -3` is before `t 2`, and `Item 2` is
   before `item 10` as long as the C code ranks `I` with `i`.
-- **Other characters.** Where two names first differ in rank, the lower rank goes first, and so does
-  a name that ends there. Names that read alike to the end go by their bytes. src/order_rules.stet
-  defines how a name is read, apart from the code that does it.
+- **Other characters.** Of two names that read alike up to characters of different ranks, the one
+  with the lower rank goes first, and so does one that ends there. Names that read alike to the end
+  go by their bytes. src/order_rules.stet defines how a name is read, apart from the code.
 - **Pairs and circles.** The C code is asked about every two different names of a list, and
   shuffling the list doesn't change what's asked. By its answers, each pair and circle that's found
   is real, and is found once. None is missed, or with `--show N`, none of the first N. The count of
@@ -73,8 +73,8 @@ These hold for all names, whatever ranking and answers the C code gives, in any 
 
 - The C code: the rank of each of the 256 bytes, and the comparison and its faults, against a model
   in Stet. That includes src/legacy.c, which hands it the names. The proofs take its answers as
-  they come. The order's proof also leaves out a character that ranks with the digits, which the
-  tests show that none does.
+  they come. They don't say where a number goes beside another character that has the rank of `0`,
+  and the tests show that there's no such character.
 - The count of circles beyond `--show N`, which comes from the bit set library's own counts.
 - Reading the lists, and the report's code that joins the proved parts and words what they find,
   including the moves' line numbers and the number of all pairs. Each command's whole output is
