@@ -28,6 +28,20 @@ test "blanks at a name's ends are kept, and so is a CR or a mark inside the list
   })
 }
 
+test "a list with a byte-order mark sorts the same when its first line is moved" with scenarios {
+  input = each("\u{feff}item 2\r\nitem 10\r\n", "item 10\r\n\u{feff}item 2\r\n")
+  with_tool(() => {
+    expect run_command("sort -", input: input) == CommandResult { stdout: "item 2\nitem 10\n" }
+  })
+}
+
+test "no CR at the end of a line is part of its name" with scenarios {
+  input = each("A\r\na", "a\nA\r", "a\r\nA\r\r\n")
+  with_tool(() => {
+    expect run_command("sort -", input: input) == CommandResult { stdout: "A\na\n" }
+  })
+}
+
 test "moves reports on each list" with scenarios {
   expected = """
     list "scans"
