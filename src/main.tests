@@ -1,4 +1,5 @@
 // These tests run the real main on a simulated machine, with the real C code.
+import random
 import server/scenarios { CommandResult, run_command, start_command }
 import ./report_model
 import ./samples { Fragment, spelled }
@@ -39,6 +40,51 @@ test "no CR at the end of a line is part of its name" with scenarios {
   input = each("A\r\na", "a\nA\r", "a\r\nA\r\r\n")
   with_tool(() => {
     expect run_command("sort -", input: input) == CommandResult { stdout: "A\na\n" }
+  })
+}
+
+// What a line can hold, with all that a reader might take for part of the file and not of a name.
+table Piece | text: Str {
+  letter    | "a"
+  capital   | "A"
+  emoji     | "🙂"  // This ranks after the mark.
+  space     | " "
+  cr        | "\r"
+  mark      | "\u{feff}"
+}
+
+fn written(pieces: [Piece]) -> Text { pieces.map(piece => piece.text).join("") }
+
+fn sorted_text(input: Str) -> Text {
+  run = run_command("sort -", input: input)
+  expect run.exit_code == 0
+  run.stdout
+}
+
+test "shuffling a file's lines changes nothing that sort prints" (
+  spellings: List<List<Piece>>,
+  seed: u64,
+) with scenarios {
+  var lines = spellings.map(pieces => written(pieces) + "\n")
+  saved = lines.join("")
+  var generator = random.new(seed)
+  generator.shuffle(edit lines)
+  with_tool(() => {
+    sorted = sorted_text(saved)
+    expect sorted.count("\n") == lines.size
+    expect sorted_text(lines.join("")) == sorted
+  })
+}
+
+test "a name reads the same first, last and unfinished, and from sort's output" (
+  start: List<Piece>,
+  end: List<Piece>,
+) with scenarios {
+  line = "{written(start)}a{written(end)}"
+  with_tool(() => {
+    sorted = sorted_text("{line}\nb\n")
+    expect sorted_text("b\n{line}") == sorted
+    expect sorted_text(sorted) == sorted
   })
 }
 
