@@ -22,7 +22,7 @@ SPEC.md leaves these open. Each says what the program does today.
 - A name is any bytes but zero, and needn't be UTF-8. A zero byte is refused with its line number, since the C code would stop there.
 - An empty line is an item, and so is each repeat of a name. Pairs and circles count a repeated name once, and never mix two lists.
 - Pairs and circles are listed by the new order, so shuffling a list doesn't change them.
-- A byte-order mark and CR LF line endings are dropped on reading. `sort` ends its lines with LF.
+- Byte-order marks at the start of any line, and CRs at its end, are dropped on reading. `sort` ends its lines with LF.
 - Reports put names in quotes, and escape quotes, backslashes, invalid bytes, control and invisible characters, and every blank but the space. In a name that isn't in Unicode's composed form (NFC), they also escape the accents and whatever else NFC could change. `sort` prints names as they are.
 - If any list can't be read, nothing is reported. `-` can be given only once.
 - No file is ever changed.

@@ -13,9 +13,18 @@ pub fn read_names(take input: io.Reader, ranking: Ranking) -> List<Name> {
 
   var names = List<Name>()
   input.each_line(line => {
-    bytes = CName.of(copy line) else fail ZeroByte { line_number: names.size + 1 }
+    bytes = CName.of(copy name_on(line)) else fail ZeroByte { line_number: names.size + 1 }
     names.push(Name(bytes, ranking))
   })
 
   names
+}
+
+const byte_order_mark: Str = "\u{feff}"
+
+// Every line is read alike, since shuffling or joining lists can put a file's first line anywhere.
+fn name_on(line: [u8]) -> [u8] {
+  var name = line.trim_end_chars("\r")
+  while name.strip_prefix(byte_order_mark) is some(rest) { name = rest }
+  name
 }
