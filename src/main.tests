@@ -43,6 +43,13 @@ test "no CR at the end of a line is part of its name" with scenarios {
   })
 }
 
+test "an empty list that was saved with a byte-order mark has no items" with scenarios {
+  with_tool(() => {
+    expect run_command("moves -", input: "\u{feff}")
+      == CommandResult { stdout: "list \"-\"\n  items to move: 0 of 0\n" }
+  })
+}
+
 // What a line can hold, with all that a reader might take for part of the file and not of a name.
 table Piece | text: Str {
   letter    | "a"
