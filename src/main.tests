@@ -95,6 +95,26 @@ test "a name reads the same first, last and unfinished, and from sort's output" 
   })
 }
 
+test "joined lists have just their own items, however each was saved" (
+  lists: List<(Bool, List<Bool>)>,
+  ends_with_crlf: Bool,
+) with scenarios {
+  ending = if ends_with_crlf { "\r\n" } else { "\n" }
+  var joined = "", names = List<Text>()
+  for (has_mark, are_blank) in lists {
+    if has_mark { joined.add("\u{feff}") }
+    for is_blank in are_blank {
+      name = if is_blank { "" } else { "a" }
+      joined.add("{name}{ending}")
+      names.push(name)
+    }
+  }
+
+  with_tool(() => {
+    expect sorted_text(joined) == names.sorted().map(name => "{name}\n").join("")
+  })
+}
+
 test "moves reports on each list" with scenarios {
   expected = """
     list "scans"
