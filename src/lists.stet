@@ -11,11 +11,17 @@ pub fn read_names(take input: io.Reader, ranking: Ranking) -> List<Name> {
     every name in result { name.is_ranked_by(ranking) }
   }
 
+  contents = input.read_all()
+  var lines = contents.split('\n').list()
+
+  // What follows the last LF is an item only if there's a name in it.
+  if lines.last() is some(rest) and name_on(rest).is_empty() { lines.truncate(lines.size - 1) }
+
   var names = List<Name>()
-  input.each_line(line => {
-    bytes = CName.of(copy name_on(line)) else fail ZeroByte { line_number: names.size + 1 }
+  for at, line in lines {
+    bytes = CName.of(copy name_on(line)) else fail ZeroByte { line_number: at + 1 }
     names.push(Name(bytes, ranking))
-  })
+  }
 
   names
 }
