@@ -52,3 +52,8 @@ test "no character prints unsafely, invisibly, as a space or as its decomposed f
     }
   }
 }
+
+test "a Kirat Rai vowel that's written in two parts is escaped" {
+  expect quoted("\u{16d6a}") == "\"\u{16d6a}\""
+  expect quoted("\u{16d63}\u{16d68}") == "\"\u{16d63}\\xf0\\x96\\xb5\\xa8\""
+}
