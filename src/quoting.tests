@@ -57,3 +57,18 @@ test "a Kirat Rai vowel that's written in two parts is escaped" {
   expect quoted("\u{16d6a}") == "\"\u{16d6a}\""
   expect quoted("\u{16d63}\u{16d68}") == "\"\u{16d63}\\xf0\\x96\\xb5\\xa8\""
 }
+
+test "no character prints as any spelling of it in two parts does" {
+  set_time_limit(120s)
+  for code in 0..=0x10ffff {
+    char = Char.of(u32(code)) else continue
+    name = "{char}"
+    decomposed = unicode.nfd(name)
+    for (at, _) in unicode.char_indices(decomposed) {
+      spelling = unicode.nfc(decomposed[..at]) + unicode.nfc(decomposed[at..])
+      if spelling != name {
+        expect unicode.nfc(quoted(spelling)) != unicode.nfc(quoted(name))
+      }
+    }
+  }
+}
