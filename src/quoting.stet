@@ -120,7 +120,7 @@ fn is_visible(char: Char) -> Bool {
 
 fn may_change_in_nfc(char: Char) -> Bool {
   // These are the Hangul and Kirat Rai letters that join the one before them, as a mark does.
-  char is '\u{1161}'..='\u{11c2}' | '\u{16d67}'
+  char is '\u{1161}'..='\u{11c2}' | '\u{16d67}'..='\u{16d68}'
     or unicode.category(char) is :nonspacing_mark | :spacing_mark | :enclosing_mark
     or not is_in_nfc("{char}")
 }
