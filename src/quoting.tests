@@ -28,6 +28,11 @@ test "and so is one that passes for a space, or has no agreed shape" {
   expect quoted("a{blank}b") == "\"a{codec.escape_bytes(blank)}b\""
 }
 
+test "and so is a letter, mark or symbol whose shape is blank" {
+  blank = each("\u{2800}", "\u{fffc}", "\u{13441}", "\u{13442}", "\u{16fe4}", "\u{1d159}")
+  expect quoted("a{blank}b") == "\"a{codec.escape_bytes(blank)}b\""
+}
+
 test "a letter that's written another way is escaped, and the rest stays readable" {
   expect quoted("Zoe\u{308} é") == `"Zoe\xcc\x88 é"`
   expect quoted("мои\u{306}") == `"мои\xcc\x86"`
