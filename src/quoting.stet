@@ -112,10 +112,19 @@ fn is_plain(char: Char, is_name_composed: Bool) -> Bool {
   is_visible(char) and (is_name_composed or not may_change_in_nfc(char))
 }
 
-const blank_braille: Char = '\u{2800}'
-
 fn is_visible(char: Char) -> Bool {
-  unicode.is_printable(char) and not unicode.is_default_ignorable(char) and char != blank_braille
+  unicode.is_printable(char) and not unicode.is_default_ignorable(char) and not is_drawn_blank(char)
+}
+
+// Unicode counts these as printable, and has no property for them.
+table is_drawn_blank(char: Char) -> Bool {
+  '\u{2800}'  => true  // Braille pattern blank
+  '\u{fffc}'  => true  // object replacement character
+  '\u{13441}' => true  // Egyptian hieroglyph full blank
+  '\u{13442}' => true  // Egyptian hieroglyph half blank
+  '\u{16fe4}' => true  // Khitan small script filler
+  '\u{1d159}' => true  // musical symbol null notehead
+  else        => false
 }
 
 fn may_change_in_nfc(char: Char) -> Bool {
