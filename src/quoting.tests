@@ -40,6 +40,10 @@ test "a letter that's written another way is escaped, and the rest stays readabl
   expect quoted("q\u{307}\u{323}") == `"q\xcc\x87\xcc\xa3"`
 }
 
+test "an invalid byte doesn't hide a letter that's written another way" {
+  expect quoted(concat([[u8(0xff)], " e\u{301}"])) == `"\xff e\xcc\x81"`
+}
+
 test "no character prints unsafely, invisibly, as a space or as its decomposed form does" {
   set_time_limit(120s)
   for code in 0..=0x10ffff {
