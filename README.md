@@ -28,12 +28,17 @@ writes tmp/main, and the folder main.foreign, which has to stay beside it.
 
 A file is one list, with a name on each line, and `-` is standard input. To make the moves, take
 out all the items that they name, and then put each back at its new line, from the top down.
+Making them one at a time doesn't work. A move from line 2 to line 2 is needed too, since other
+items have to pass that one.
 
 A long list can have millions of pairs and circles. `--show N` lists just the first N of each, and
-still counts them all. Finding them asks the C code about every pair, which takes up to about ten
-seconds for 10,000 names. `sort` and `moves` take about two seconds for a million.
+still counts them all. `pairs` and `circles` each ask the C code about every pair, so twice the
+names take at least four times as long, and `report` takes as long as both. For 10,000 short names,
+each takes five to ten seconds. If the names share a start of 80 bytes, as paths can, each takes
+over a minute. `sort` and `moves` take two or three seconds for a million.
 
-It exits with 0 whatever it finds, with 2 for bad arguments or input, and with 3 if output was lost.
+It exits with 0 whatever it finds, with 2 for bad arguments or input, with 3 if output was lost, and
+with 141 if its output pipe was closed, as by `| head`.
 
 ## The two orders
 
@@ -51,9 +56,10 @@ punctuation, digits, letters in either case, and last the bytes outside ASCII.
 ## What's proved
 
 These hold for all names, whatever ranking and answers the C code gives, in any run that finishes.
+They start from a list's names. Reading those from a file is only tested.
 
 - **The order.** It has no circles, and two different names never tie. Sorting loses and adds no
-  name, and gives the same list however the input was shuffled. `sort` prints exactly that list.
+  name, and gives the same list however the names were shuffled. `sort` prints exactly that list.
 - **Numbers.** Of two names that read alike up to a number, the one with the lower value there goes
   first, however long the numbers are, whatever their signs and padding, and whatever follows. The
   starts may differ in separators, in the padding of earlier numbers, and in characters of equal
@@ -65,7 +71,9 @@ These hold for all names, whatever ranking and answers the C code gives, in any 
 - **Pairs and circles.** The C code is asked about every two different names of a list, and
   shuffling the list doesn't change what's asked. By its answers, each pair and circle that's found
   is real, and is found once. None is missed, or with `--show N`, none of the first N. The count of
-  differing pairs is exact. So is the count of circles, unless it reaches `--show N`.
+  differing pairs is exact. So is the count of circles, unless it reaches `--show N`. Two names that
+  the C code ties, or contradicts itself on, are never in a circle together. So `circles: 0` doesn't
+  mean that the old code orders a list consistently.
 - **Moves.** They turn the saved list into the new order, and no other way touches fewer items.
 - **Quoting.** A name can be read back from its quoted text, so no two names share one.
 
@@ -76,12 +84,15 @@ These hold for all names, whatever ranking and answers the C code gives, in any 
   they come. They don't say where a number goes beside another character that has the rank of `0`,
   and the tests show that there's no such character.
 - The count of circles beyond `--show N`, which comes from the bit set library's own counts.
-- Reading the lists, and the report's code that joins the proved parts and words what they find,
-  including the moves' line numbers and the number of all pairs. Each command's whole output is
-  compared with slow models that call no C.
+- Reading the lists: that no item is lost or added, and that a line gives the same name wherever it
+  is in the file.
+- The report's code that joins the proved parts and words what they find, including the moves' line
+  numbers and the number of all pairs. Each command's whole output is compared with slow models that
+  call no C.
 - Which characters get escaped, so that no name hides an invisible character or an accent that's
-  written another way. Letters that just look alike, such as the Latin and the Cyrillic a, aren't
-  escaped, and can make two names look the same.
+  written another way. Those that Unicode calls printable but that are drawn blank are listed by
+  hand. Letters that just look alike, such as the Latin and the Cyrillic a, aren't escaped, and can
+  make two names look the same.
 
 ## What's checked as it runs
 
