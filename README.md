@@ -34,7 +34,7 @@ items have to pass that one.
 A long list can have millions of pairs and circles. `--show N` lists just the first N of each, and
 still counts them all. `pairs` and `circles` each ask the C code about every pair, so twice the
 names take at least four times as long, and `report` takes as long as both. For 10,000 short names,
-each takes five to ten seconds. If the names share a start of 80 bytes, as paths can, each takes
+each takes about ten seconds. If the names share a start of 80 bytes, as paths can, each takes
 over a minute. `sort` and `moves` take two or three seconds for a million.
 
 It exits with 0 whatever it finds, with 2 for bad arguments or input, with 3 if output was lost, and
