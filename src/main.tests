@@ -115,6 +115,82 @@ test "joined lists have just their own items, however each was saved" (
   })
 }
 
+// Both orders agree on these names, which are already in order.
+fn expect_nothing_to_report(names: [Text]) {
+  expected = """
+    list "-"
+      pairs that differ: 0 of {names.size * (names.size - 1) / 2}
+      circles: 0
+      items to move: 0 of {names.size}
+
+    """
+  with_tool(() => {
+    expect run_command("report -", input: names.join("\n") + "\n")
+      == CommandResult { stdout: expected }
+  })
+}
+
+// In these two lists, a | ends each line but the last.
+fn expect_sorted_as(saved: Str, sorted: Str) {
+  with_tool(() => {
+    expect sorted_text(saved.replace("|", "\n") + "\n") == sorted.replace("|", "\n") + "\n"
+  })
+}
+
+test "an item that was typed without its space needn't move" with scenarios {
+  tracks = List.filled_by(100, at => if at % 5 == 4 { "track{at + 1}" } else { "track {at + 1}" })
+  items: List<Text> = ["item 1", "item2", "item 10"]
+  expect_nothing_to_report(each(items, tracks))
+}
+
+test "a number right after a letter sorts as if it had a space" with scenarios {
+  expect_sorted_as(
+    "item|item 10|café2|item(a)|item 2|item 02|item -3|item2|item-2|item4294967297|items|"
+      + "café 10|item 99999999999999999999999|item a|item_3|Item2",
+    "café2|café 10|item|item -3|Item2|item 02|item 2|item-2|item2|item_3|item 10|"
+      + "item4294967297|item 99999999999999999999999|item a|item(a)|items",
+  )
+}
+
+test "no space is read after a number, and a shorter word still goes first" with scenarios {
+  expect_sorted_as(
+    "12 Main St|12B Main St|1.10|1.9|vol 2|Chapter Notes|Chapter 2|Anna Fox|Ann Lee|vol. 10",
+    "1.9|1.10|12 Main St|12B Main St|Ann Lee|Anna Fox|Chapter 2|Chapter Notes|vol 2|vol. 10",
+  )
+}
+
+test "pairs reads a space before a number too" with scenarios {
+  expected = """
+    list "-"
+      "item 2" < "item2", but the old code ties them
+      "item 2" < "item(a)", but the old code reverses them
+      "item2" < "item(a)", but the old code reverses them
+      pairs that differ: 3 of 3
+
+    """
+  with_tool(() => {
+    expect run_command("pairs -", input: "item(a)\nitem2\nitem 2\n")
+      == CommandResult { stdout: expected }
+  })
+}
+
+test "a report on names with and without the space has all three parts" with scenarios {
+  expected = """
+    list "-"
+      "scan 02" < "scan010", but the old code reverses them
+      pairs that differ: 1 of 3
+      the old code has "scan 02" < "scan5" < "scan010" < "scan 02"
+      circles: 1
+      move "scan010" from line 1 to line 3
+      items to move: 1 of 3
+
+    """
+  with_tool(() => {
+    expect run_command("report -", input: "scan010\nscan 02\nscan5\n")
+      == CommandResult { stdout: expected }
+  })
+}
+
 test "moves reports on each list" with scenarios {
   expected = """
     list "scans"
