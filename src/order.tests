@@ -20,6 +20,39 @@ test "case, separators and earlier padding don't hide a number" {
   expect rises(["t -10", "T_-3", "t 2", "t +3", "T-4"])
 }
 
+type Digit = Int where 0 <= it <= 9
+
+fn number(digits: [Digit]) -> Text { digits.map(digit => "{digit}").join("") }
+
+test "the lower number goes first, whether or not either has a space after its word" (
+  start: List<Fragment>,
+  low: List<Digit>,
+  extra: List<Digit>,
+  low_end: List<Fragment>,
+  high_end: List<Fragment>,
+) {
+  word = spelled(start) + each("m", "M", "é")
+  expect rises([
+    "{word}{each("", " ")}0{number(low)}x{spelled(low_end)}",
+    "{word}{each("", " ")}1{number(extra + low)}x{spelled(high_end)}",
+  ])
+}
+
+const letters: List<u8> = concat(["abcdefghijklmnopqrstuvwxyzABCDEFGHIJKLMNOPQRSTUVWXYZ"])
+  + List.filled_by(128, at => u8(128 + at))
+
+// Every byte that's neither a digit nor a separator.
+const characters: List<u8> =
+  List.filled_by(255, at => u8(at + 1)).filter(byte => not "0123456789 \t-_./".bytes.has(byte))
+
+test "a space is read before a number after each letter, and after no other character" {
+  ranking = Legacy.ranking()
+  for byte in characters {
+    is_first = Name(['x', byte, '2'], ranking) < Name(['x', byte, ' ', '3'], ranking)
+    expect is_first == letters.has(byte)
+  }
+}
+
 test "a sign counts only where a number could begin a word" {
   expect rises(["-100", "-20", "-3", "0", "+1", "2", "+10"])
   before = each("t ", "t\t", "t_", "t(", "t[", "t=")
@@ -41,14 +74,12 @@ test "names that would tie go by their bytes" {
 }
 
 test "other characters rank as the old code ranks them" {
-  others =
-    List.filled_by(255, at => u8(at + 1)).filter(byte => not "0123456789 \t-_./".bytes.has(byte))
   ranking = Legacy.ranking()
-  for a in others {
+  for a in characters {
     // The endings show that a tie between the characters lets the rest of the name decide.
     first = Name(['x', a, 'z'], ranking)
-    expected = legacy.verdicts(first.bytes, others.map(b => ['x', b, 'y']))
-    for at, b in others {
+    expected = legacy.verdicts(first.bytes, characters.map(b => ['x', b, 'y']))
+    for at, b in characters {
       expect (first < Name(['x', b, 'y'], ranking)) == (expected[at] == :before)
     }
   }
