@@ -6,7 +6,7 @@
 ## Rules that must always hold
 1. However I shuffle a list, it sorts the same, with no name lost or added.
 2. The new order never goes in a circle, and two different names never tie.
-3. Item 2 comes before item 10: numbers go by value, however long they are and however many zeros pad them.
+3. Item 2 comes before item 10: numbers go by value, however long they are, however many zeros pad them, and whether or not either has a space between the word and its number.
 4. Apart from numbers, signs and separators, characters rank as they did in the old code.
 5. Making the reported moves turns my saved list into the new order.
 6. No other way of getting there touches fewer items.

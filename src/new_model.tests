@@ -8,6 +8,8 @@ const ranking: Ranking = old_model.ranking()
 
 data Token { rank: u8, value: big.Integer = big.Integer.from_int(0) }
 
+fn is_letter(byte: u8) -> Bool { byte.lower_ascii() is 'a'..='z' or byte > 127 }
+
 fn tokens(text: Str) -> List<Token> {
   var found = List<Token>(), rest = text.bytes[..], previous: u8 = ' ', is_in_break = false
   while rest.first() is some(first) {
@@ -18,6 +20,7 @@ fn tokens(text: Str) -> List<Token> {
     if not digits.is_empty() {
       spelling = if first == '-' { "-{digits.utf8_lossy()}" } else { digits.utf8_lossy() }
       value = big.Integer.parse_decimal(spelling, max_digits: digits.size) else panic("not digits")
+      if is_letter(previous) { found.push(Token { rank: ranking[' '] }) }
       found.push(Token { rank: ranking['0'], value })
 
       previous = '0'

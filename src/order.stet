@@ -52,8 +52,11 @@ pub proof fn has_no_circles_or_ties(a: Name, b: Name, c: Name) {
   claim if a.bytes != b.bytes { a < b or b < a }
 }
 
+fn is_letter(byte: u8) -> Bool { byte.is_letter() or byte >= 128 }
 fn is_separator(byte: u8) -> Bool { byte is ' ' | '\t' | '-' | '_' | '.' | '/' }
 fn may_precede_sign(byte: u8) -> Bool { byte is ' ' | '\t' | '_' | '(' | '[' | '=' }
+
+fn has_digit_next(name: [u8], at: Int) -> Bool { at + 1 < name.size and name[at + 1].is_digit() }
 
 // Whether the byte at `at` is a sign, supposing that a digit follows it.
 fn is_sign(name: [u8], at: Int) -> Bool {
@@ -76,6 +79,7 @@ fn sort_key(name: [u8], ranking: Ranking) -> List<u8> {
       at = end
     } else {
       if character_rank(name, at, ranking) is some(rank) { key.push(rank) }
+      if is_letter(name[at]) and has_digit_next(name, at) { key.push(ranking[' ']) }
       proof character_adds_its_key(name, at, ranking)
       at += 1
     }
@@ -96,8 +100,7 @@ fn digits_end(name: [u8], start: Int) -> Int {
 
 // Returns none for a byte that has no part of its own: a sign, or a separator after another.
 fn character_rank(name: [u8], at: Int, ranking: Ranking) -> u8? {
-  has_digit_next = at + 1 < name.size and name[at + 1].is_digit()
-  if has_digit_next and is_sign(name, at) { return none }
+  if has_digit_next(name, at) and is_sign(name, at) { return none }
   if not is_separator(name[at]) { return ranking[name[at]] }
   if at > 0 and is_separator(name[at - 1]) { none } else { ranking[' '] }
 }

@@ -64,7 +64,7 @@ test "a sign counts only where a number could begin a word" {
 }
 
 test "a run of separators is one break, which ranks as a space" {
-  expect rises(["a_1", "a 2", "a-3", "a.4", "a/5", "a - 6", "a\t7", "a b", "a!", "a1", "ab"])
+  expect rises(["a_1", "a 2", "a-3", "a.4", "a/5", "a - 6", "a\t7", "a8", "a b", "a!", "ab"])
   expect rises(["1.9", "1.10", "1.10.1"])
   expect rises(["1,000", "999"])
 }

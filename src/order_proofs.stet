@@ -71,8 +71,7 @@ proof fn character_adds_its_key(name: [u8], at: Int, ranking: Ranking) {
   require 0 <= at < name.size, not is_digit_at(name, at)
 
   claim key_of(parts_until(name, at + 1, ranking))
-    == key_of(parts_until(name, at, ranking))
-      + if character_parts(name, at, ranking) is [part] { [part.rank] } else { [] }
+    == key_of(parts_until(name, at, ranking)) + key_of(character_parts(name, at, ranking))
 }
 
 proof fn key_only_grows(list: [Part], count: Int) {

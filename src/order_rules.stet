@@ -26,11 +26,26 @@ spec fn character_parts(name: [u8], at: Int, ranking: Ranking) -> [Part] {
   require 0 <= at < name.size
 
   if is_sign_at(name, at) { return [] }
-  if not is_separator_at(name, at) { return [Part { rank: ranking[name[at]], number: none }] }
-  if is_separator_at(name, at - 1) { [] } else { [Part { rank: ranking[' '], number: none }] }
+
+  space = Part { rank: ranking[' '], number: none }
+  if is_separator_at(name, at) {
+    return if is_separator_at(name, at - 1) { [] } else { [space] }
+  }
+
+  // A number right after a letter reads as if a space stood before it.
+  character = Part { rank: ranking[name[at]], number: none }
+  if is_letter_at(name, at) and is_digit_at(name, at + 1) {
+    [character, space]
+  } else {
+    [character]
+  }
 }
 
 spec fn is_digit_at(name: [u8], at: Int) -> Bool { 0 <= at < name.size and '0' <= name[at] <= '9' }
+
+spec fn is_letter_at(name: [u8], at: Int) -> Bool {
+  0 <= at < name.size and name[at] is 'A'..='Z' | 'a'..='z' | 128..=255
+}
 
 spec fn is_separator_at(name: [u8], at: Int) -> Bool {
   0 <= at < name.size and name[at] is ' ' | '\t' | '-' | '_' | '.' | '/'
