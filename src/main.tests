@@ -191,6 +191,19 @@ test "a report on names with and without the space has all three parts" with sce
   })
 }
 
+test "an original that's before its copies needn't move" with scenarios {
+  expect_nothing_to_report(["photo.jpg", "photo 2.jpg", "photo 10.jpg"])
+}
+
+test "a point goes before other separators only if a letter follows it" with scenarios {
+  expect_sorted_as(
+    "photo (1).jpg|photo.3.jpg|photo2.jpg|photo 2.1.jpg|photo 10.jpg|photo.tar.gz|photo copy.jpg|"
+      + "photo.jpg|photo",
+    "photo|photo.jpg|photo.tar.gz|photo (1).jpg|photo2.jpg|photo 2.1.jpg|photo.3.jpg|photo 10.jpg|"
+      + "photo copy.jpg",
+  )
+}
+
 test "moves reports on each list" with scenarios {
   expected = """
     list "scans"
