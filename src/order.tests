@@ -53,6 +53,27 @@ test "a space is read before a number after each letter, and after no other char
   }
 }
 
+test "a file goes before its copies, however they're marked" (
+  start: List<Fragment>,
+  count: List<Digit>,
+  extension_end: List<Fragment>,
+) {
+  stem = spelled(start) + each("m", "7", ")")
+  extension = each(".z", ".Z", ".é") + spelled(extension_end)
+  n = "1{number(count)}"
+  for mark in [n, " {n}", "-{n}", "_{n}", ".{n}", ". {n}", " ({n})", " copy", " - Copy", "_old"] {
+    expect rises([stem + extension, stem + mark + extension])
+  }
+}
+
+test "a point starts an extension before each letter, and before no other character" {
+  ranking = Legacy.ranking()
+  for byte in characters {
+    is_first = Name(['x', '.', byte, 'z'], ranking) < Name(['x', ' ', byte, 'y'], ranking)
+    expect is_first == letters.has(byte)
+  }
+}
+
 test "a sign counts only where a number could begin a word" {
   expect rises(["-100", "-20", "-3", "0", "+1", "2", "+10"])
   before = each("t ", "t\t", "t_", "t(", "t[", "t=")
