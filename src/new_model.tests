@@ -6,35 +6,46 @@ import ./old_model
 
 const ranking: Ranking = old_model.ranking()
 
+// `value` is a number's value, or the kind of a run of separators.
 data Token { rank: u8, value: big.Integer = big.Integer.from_int(0) }
 
 fn is_letter(byte: u8) -> Bool { byte.lower_ascii() is 'a'..='z' or byte > 127 }
 
+// `rest` is all that follows the run.
+fn run_token(run: [u8], rest: [u8]) -> Token {
+  has_letter_next = rest.first() is some(next) and is_letter(next)
+  kind = if run.ends_with(".") and has_letter_next { 1 } else { 2 }
+  Token { rank: ranking[' '], value: big.Integer.from_int(kind) }
+}
+
 fn tokens(text: Str) -> List<Token> {
-  var found = List<Token>(), rest = text.bytes[..], previous: u8 = ' ', is_in_break = false
+  var found = List<Token>(), rest = text.bytes[..], previous: u8 = ' ', run = List<u8>()
   while rest.first() is some(first) {
     has_sign = "+-".bytes.has(first) and " \t_([=".bytes.has(previous)
     unsigned = if has_sign { rest[1..] } else { rest }
     digits = unsigned[..unsigned.skip(0, ascii_set("0123456789"))]
     is_break = digits.is_empty() and " \t-_./".bytes.has(first)
+    if not digits.is_empty() and is_letter(previous) { run.push(' ') }
+    if not is_break and not run.is_empty() {
+      found.push(run_token(run, rest))
+      run.clear()
+    }
+
     if not digits.is_empty() {
       spelling = if first == '-' { "-{digits.utf8_lossy()}" } else { digits.utf8_lossy() }
       value = big.Integer.parse_decimal(spelling, max_digits: digits.size) else panic("not digits")
-      if is_letter(previous) { found.push(Token { rank: ranking[' '] }) }
       found.push(Token { rank: ranking['0'], value })
 
       previous = '0'
       rest = unsigned[digits.size..]
     } else {
-      if not is_break { found.push(Token { rank: ranking[first] }) }
-      if is_break and not is_in_break { found.push(Token { rank: ranking[' '] }) }
+      if is_break { run.push(first) } else { found.push(Token { rank: ranking[first] }) }
       previous = first
       rest = rest[1..]
     }
-
-    is_in_break = is_break
   }
 
+  if not run.is_empty() { found.push(run_token(run, rest)) }
   found
 }
 

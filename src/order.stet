@@ -1,5 +1,6 @@
 // The new order. Each name gets a key, and names compare as their keys' bytes do, so there can be
-// no circles. A key has a part for each number, each run of separators and each other character.
+// no circles. A key has a part for each number, each gap (a run of separators) and each other
+// character.
 part order_rules, order_proofs
 
 import ./legacy { CName, Ranking }
@@ -58,10 +59,11 @@ fn may_precede_sign(byte: u8) -> Bool { byte is ' ' | '\t' | '_' | '(' | '[' | '
 
 fn has_digit_next(name: [u8], at: Int) -> Bool { at + 1 < name.size and name[at + 1].is_digit() }
 
-// Whether the byte at `at` is a sign, supposing that a digit follows it.
 fn is_sign(name: [u8], at: Int) -> Bool {
-  name[at] is '-' | '+' and (at == 0 or may_precede_sign(name[at - 1]))
+  name[at] is '-' | '+' and has_digit_next(name, at) and (at == 0 or may_precede_sign(name[at - 1]))
 }
+
+fn is_in_gap(name: [u8], at: Int) -> Bool { is_separator(name[at]) and not is_sign(name, at) }
 
 fn sort_key(name: [u8], ranking: Ranking) -> List<u8> {
   claim result == key_of(parts(name, ranking))
@@ -77,9 +79,13 @@ fn sort_key(name: [u8], ranking: Ranking) -> List<u8> {
       add_number(edit key, name[at..end], is_negative)
       proof number_adds_its_key(name, at, end, ranking)
       at = end
+    } else if is_in_gap(name, at) {
+      end = gap_end(name, at)
+      key.extend([ranking[' '], gap_kind(name, at, end)])
+      at = end
     } else {
-      if character_rank(name, at, ranking) is some(rank) { key.push(rank) }
-      if is_letter(name[at]) and has_digit_next(name, at) { key.push(ranking[' ']) }
+      if not is_sign(name, at) { key.push(ranking[name[at]]) }
+      if is_letter(name[at]) and has_digit_next(name, at) { key.extend([ranking[' '], plain_gap]) }
       proof character_adds_its_key(name, at, ranking)
       at += 1
     }
@@ -98,11 +104,29 @@ fn digits_end(name: [u8], start: Int) -> Int {
   end
 }
 
-// Returns none for a byte that has no part of its own: a sign, or a separator after another.
-fn character_rank(name: [u8], at: Int, ranking: Ranking) -> u8? {
-  if has_digit_next(name, at) and is_sign(name, at) { return none }
-  if not is_separator(name[at]) { return ranking[name[at]] }
-  if at > 0 and is_separator(name[at - 1]) { none } else { ranking[' '] }
+fn gap_end(name: [u8], start: Int) -> Int {
+  require 0 <= start <= name.size
+  claim start <= result <= name.size and not is_gap_at(name, result)
+  claim every at in start..result { is_gap_at(name, at) }
+
+  var end = start
+  while end < name.size and is_in_gap(name, end) { end += 1 }
+  end
+}
+
+// A gap is written as the space's rank and then its kind, so the kind only counts beside other
+// gaps.
+const extension_gap: u8 = 0
+const plain_gap: u8 = 1
+
+fn gap_kind(name: [u8], start: Int, end: Int) -> u8 {
+  require 0 <= start < end <= name.size
+
+  if name[end - 1] == '.' and end < name.size and is_letter(name[end]) {
+    extension_gap
+  } else {
+    plain_gap
+  }
 }
 
 // A number is written as a mark for each significant digit, an end mark, and then those digits. So

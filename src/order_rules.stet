@@ -2,9 +2,12 @@
 // parts, and two names go by the first part in which they differ.
 part of order
 
-// A number, a run of separators or another character. A spec's Int has no limit, so a number is
-// exact at any length.
-spec data Part { rank: u8, number: Int? }
+// A number, a gap or another character. A gap is a run of separators. A spec's Int has no limit, so
+// a number is exact at any length.
+spec data Part { rank: u8, number: Int? = none, gap: Gap? = none }
+
+// The kinds of gap, from the lowest.
+type Gap = extension | plain
 
 spec fn parts(name: [u8], ranking: Ranking) -> [Part] { parts_until(name, name.size, ranking) }
 
@@ -13,13 +16,26 @@ spec fn parts_until(name: [u8], end: Int, ranking: Ranking) -> [Part] {
   decreases end
 
   if not 0 < end <= name.size { return [] }
-  if not is_digit_at(name, end - 1) {
-    return parts_until(name, end - 1, ranking) + character_parts(name, end - 1, ranking)
+  if is_digit_at(name, end - 1) {
+    start = digits_start(name, end)
+    number = Part { rank: ranking['0'], number: value_at(name, start, end) }
+    return parts_until(name, start, ranking) + [number]
   }
 
-  start = digits_start(name, end)
-  number = Part { rank: ranking['0'], number: value_at(name, start, end) }
-  parts_until(name, start, ranking) + [number]
+  if is_gap_at(name, end - 1) {
+    start = gap_start(name, end)
+    return parts_until(name, start, ranking) + [gap_part(gap_at(name, start, end), ranking)]
+  }
+
+  parts_until(name, end - 1, ranking) + character_parts(name, end - 1, ranking)
+}
+
+spec fn gap_part(gap: Gap, ranking: Ranking) -> Part { Part { rank: ranking[' '], gap } }
+
+spec fn gap_at(name: [u8], start: Int, end: Int) -> Gap {
+  require 0 <= start < end <= name.size
+
+  if name[end - 1] == '.' and is_letter_at(name, end) { :extension } else { :plain }
 }
 
 spec fn character_parts(name: [u8], at: Int, ranking: Ranking) -> [Part] {
@@ -27,15 +43,10 @@ spec fn character_parts(name: [u8], at: Int, ranking: Ranking) -> [Part] {
 
   if is_sign_at(name, at) { return [] }
 
-  space = Part { rank: ranking[' '], number: none }
-  if is_separator_at(name, at) {
-    return if is_separator_at(name, at - 1) { [] } else { [space] }
-  }
-
   // A number right after a letter reads as if a space stood before it.
-  character = Part { rank: ranking[name[at]], number: none }
+  character = Part { rank: ranking[name[at]] }
   if is_letter_at(name, at) and is_digit_at(name, at + 1) {
-    [character, space]
+    [character, gap_part(:plain, ranking)]
   } else {
     [character]
   }
@@ -56,6 +67,19 @@ spec fn is_sign_at(name: [u8], at: Int) -> Bool {
     and name[at] is '-' | '+'
     and is_digit_at(name, at + 1)
     and (at == 0 or name[at - 1] is ' ' | '\t' | '_' | '(' | '[' | '=')
+}
+
+spec fn is_gap_at(name: [u8], at: Int) -> Bool {
+  is_separator_at(name, at) and not is_sign_at(name, at)
+}
+
+// Where the gap that ends at `end` begins.
+spec fn gap_start(name: [u8], end: Int) -> Int {
+  decreases end
+  claim result <= end and (end < 0 or result >= 0) and not is_gap_at(name, result - 1)
+  claim every at in result..end { is_gap_at(name, at) }
+
+  if is_gap_at(name, end - 1) { gap_start(name, end - 1) } else { end }
 }
 
 // Where the digits that end at `end` begin.
@@ -89,7 +113,13 @@ spec fn value_at(name: [u8], start: Int, end: Int) -> Int {
 }
 
 spec fn is_lower_part(a: Part, b: Part) -> Bool {
-  a.rank < b.rank or (a.rank == b.rank and a.number is some(x) and b.number is some(y) and x < y)
+  if a.rank != b.rank { return a.rank < b.rank }
+  if a.number is some(x) and b.number is some(y) { return x < y }
+  a.number is none
+    and b.number is none
+    and a.gap is some(x)
+    and b.gap is some(y)
+    and Int(x) < Int(y)
 }
 
 // Whether two lists have the same first `at` parts, and then `a` ends or has the lower one.
