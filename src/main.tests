@@ -204,6 +204,19 @@ test "a point goes before other separators only if a letter follows it" with sce
   )
 }
 
+test "a folder's files that are together needn't move" with scenarios {
+  expect_nothing_to_report(["trip/day 1", "trip/notes", "trip extras/map"])
+}
+
+test "a slash goes before every other separator" with scenarios {
+  expect_sorted_as(
+    "trip/2.jpg|trip/notes|trip.txt|trip|trip extras/map|Trip/map|trip2/a|trip/10.jpg|trip 10/a|"
+      + "trip/.hidden",
+    "trip|trip/2.jpg|trip/10.jpg|trip/.hidden|Trip/map|trip/notes|trip.txt|trip2/a|trip 10/a|"
+      + "trip extras/map",
+  )
+}
+
 test "moves reports on each list" with scenarios {
   expected = """
     list "scans"
