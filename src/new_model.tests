@@ -49,6 +49,8 @@ fn tokens(text: Str) -> List<Token> {
   found
 }
 
+pub fn read_alike(a: Str, b: Str) -> Bool { tokens(a) == tokens(b) }
+
 pub fn precedes(a: Str, b: Str) -> Bool {
   left = tokens(a)
   right = tokens(b)

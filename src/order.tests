@@ -74,6 +74,29 @@ test "a point starts an extension before each letter, and before no other charac
   }
 }
 
+// Whether it starts with `folder`, or with another that reads like it. `folder` ends with a slash.
+fn is_in_folder(path: Str, folder: Str) -> Bool {
+  for at, byte in path.bytes {
+    if byte == '/' and new_model.read_alike(path[..at + 1], folder) { return true }
+  }
+
+  false
+}
+
+test "nothing from outside a folder comes between two of its files" (
+  start: List<Fragment>,
+  files: List<List<Fragment>>,
+  endings: List<List<Fragment>>,
+) {
+  stem = spelled(start)
+  folder = "{stem}/"
+  paths = files.map(file => folder + spelled(file)) + endings.map(end => stem + spelled(end))
+  sorted = in_new_order(paths.map(path => name(path))).map(found => found.bytes.utf8_lossy())
+  first = sorted.find_where(path => path.starts_with(folder)) else return
+  last = sorted.find_last_where(path => path.starts_with(folder)) else return
+  for path in sorted[first..last] { expect is_in_folder(path, folder) }
+}
+
 test "a sign counts only where a number could begin a word" {
   expect rises(["-100", "-20", "-3", "0", "+1", "2", "+10"])
   before = each("t ", "t\t", "t_", "t(", "t[", "t=")

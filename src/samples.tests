@@ -15,6 +15,7 @@ pub table Fragment | text: Str {
   space            | " "
   underscore       | "_"
   point            | "."
+  slash            | "/"
   bracket          | "("
 }
 
