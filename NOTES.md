@@ -11,6 +11,7 @@
 5. Making the reported moves turns my saved list into the new order.
 6. No other way of getting there touches fewer items.
 7. Every differing pair and every circle that's reported is real, and none is missed.
+8. A folder's files stay together: between two names that start with `trip/`, every name starts with `trip/` or with something that reads like it. The same goes for any folder.
 
 ## Other rules
 - `-` or `+` is a sign only when a digit follows it, and it starts the name or follows a space, a tab, `_`, `(`, `[` or `=`. So `temp -5` is negative, and `file-5` and `2027-01-06` aren't.

@@ -14,7 +14,7 @@ fn is_letter(byte: u8) -> Bool { byte.lower_ascii() is 'a'..='z' or byte > 127 }
 // `rest` is all that follows the run.
 fn run_token(run: [u8], rest: [u8]) -> Token {
   has_letter_next = rest.first() is some(next) and is_letter(next)
-  kind = if run.ends_with(".") and has_letter_next { 1 } else { 2 }
+  kind = if run.has('/') { 0 } else if run.ends_with(".") and has_letter_next { 1 } else { 2 }
   Token { rank: ranking[' '], value: big.Integer.from_int(kind) }
 }
 

@@ -116,13 +116,16 @@ fn gap_end(name: [u8], start: Int) -> Int {
 
 // A gap is written as the space's rank and then its kind, so the kind only counts beside other
 // gaps.
-const extension_gap: u8 = 0
-const plain_gap: u8 = 1
+const folder_gap: u8 = 0
+const extension_gap: u8 = 1
+const plain_gap: u8 = 2
 
 fn gap_kind(name: [u8], start: Int, end: Int) -> u8 {
   require 0 <= start < end <= name.size
 
-  if name[end - 1] == '.' and end < name.size and is_letter(name[end]) {
+  if name[start..end].has('/') {
+    folder_gap
+  } else if name[end - 1] == '.' and end < name.size and is_letter(name[end]) {
     extension_gap
   } else {
     plain_gap

@@ -108,7 +108,8 @@ test "a sign counts only where a number could begin a word" {
 }
 
 test "a run of separators is one break, which ranks as a space" {
-  expect rises(["a_1", "a 2", "a-3", "a.4", "a/5", "a - 6", "a\t7", "a8", "a b", "a!", "ab"])
+  expect rises(["a_1", "a 2", "a-3", "a.4", "a - 6", "a\t7", "a8", "a b", "a!", "ab"])
+  expect rises(["a\x1fz", "a/", "a/5", "a - /6", "a/.b", "a//c", "a./d", "a.a", "a 1"])
   expect rises(["a\x1fz", "a.b", "a .c", "a_..d", "a.", "a.(", "a-1", "a. b", "a c", "a!"])
   expect rises(["1.9", "1.10", "1.10.1"])
   expect rises(["1,000", "999"])

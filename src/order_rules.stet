@@ -7,7 +7,7 @@ part of order
 spec data Part { rank: u8, number: Int? = none, gap: Gap? = none }
 
 // The kinds of gap, from the lowest.
-type Gap = extension | plain
+type Gap = folder | extension | plain
 
 spec fn parts(name: [u8], ranking: Ranking) -> [Part] { parts_until(name, name.size, ranking) }
 
@@ -35,6 +35,7 @@ spec fn gap_part(gap: Gap, ranking: Ranking) -> Part { Part { rank: ranking[' ']
 spec fn gap_at(name: [u8], start: Int, end: Int) -> Gap {
   require 0 <= start < end <= name.size
 
+  if any at in start..end { name[at] == '/' } { return :folder }
   if name[end - 1] == '.' and is_letter_at(name, end) { :extension } else { :plain }
 }
 
