@@ -217,6 +217,17 @@ test "a slash goes before every other separator" with scenarios {
   )
 }
 
+test "a number with a space before it needn't move" with scenarios {
+  expect_nothing_to_report(["2", " 10"])
+}
+
+test "blanks at a name's start don't count, but other separators and signs do" with scenarios {
+  expect_sorted_as(
+    "  banana|_draft||apple|\t11|cherry| 10| |2| -5",
+    "| |_draft| -5|2| 10|\t11|apple|  banana|cherry",
+  )
+}
+
 test "moves reports on each list" with scenarios {
   expected = """
     list "scans"
