@@ -115,6 +115,22 @@ test "a run of separators is one break, which ranks as a space" {
   expect rises(["1,000", "999"])
 }
 
+fn indent(are_tabs: [Bool]) -> Text {
+  are_tabs.map(is_tab => if is_tab { "\t" } else { " " }).join("")
+}
+
+test "indenting names only matters if they read alike" (
+  a: List<Fragment>,
+  b: List<Fragment>,
+  a_tabs: List<Bool>,
+  b_tabs: List<Bool>,
+) {
+  left = spelled(a)
+  right = spelled(b)
+  if new_model.read_alike(left, right) { return }
+  expect rises([indent(a_tabs) + left, indent(b_tabs) + right]) == rises([left, right])
+}
+
 test "names that would tie go by their bytes" {
   expect rises(["Item 2", "item 02", "item 2", "item_2", "Item 3"])
 }
