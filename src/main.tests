@@ -25,7 +25,7 @@ test "repeats and empty lines are items, and line endings aren't part of a name"
 test "blanks at a name's ends are kept, and so is a CR or a mark inside it" with scenarios {
   with_tool(() => {
     expect run_command("sort -", input: "b \nd\u{feff}a\na\rb\n\tc\n\re\u{feff}\n")
-      == CommandResult { stdout: "\re\u{feff}\n\tc\na\rb\nb \nd\u{feff}a\n" }
+      == CommandResult { stdout: "\re\u{feff}\na\rb\nb \n\tc\nd\u{feff}a\n" }
   })
 }
 

@@ -19,7 +19,8 @@ fn run_token(run: [u8], rest: [u8]) -> Token {
 }
 
 fn tokens(text: Str) -> List<Token> {
-  var found = List<Token>(), rest = text.bytes[..], previous: u8 = ' ', run = List<u8>()
+  var rest = text.bytes[text.bytes.skip(0, ascii_set(" \t"))..]
+  var found = List<Token>(), previous: u8 = ' ', run = List<u8>()
   while rest.first() is some(first) {
     has_sign = "+-".bytes.has(first) and " \t_([=".bytes.has(previous)
     unsigned = if has_sign { rest[1..] } else { rest }

@@ -81,7 +81,8 @@ fn sort_key(name: [u8], ranking: Ranking) -> List<u8> {
       at = end
     } else if is_in_gap(name, at) {
       end = gap_end(name, at)
-      key.extend([ranking[' '], gap_kind(name, at, end)])
+      is_indent = at == 0 and name[..end].all(byte => byte is ' ' | '\t')
+      if not is_indent { key.extend([ranking[' '], gap_kind(name, at, end)]) }
       at = end
     } else {
       if not is_sign(name, at) { key.push(ranking[name[at]]) }

@@ -23,6 +23,9 @@ spec fn parts_until(name: [u8], end: Int, ranking: Ranking) -> [Part] {
   }
 
   if is_gap_at(name, end - 1) {
+    // Spaces and tabs at the start don't count. If the gap goes on, they don't change its kind.
+    if every at in 0..end { name[at] is ' ' | '\t' } { return [] }
+
     start = gap_start(name, end)
     return parts_until(name, start, ranking) + [gap_part(gap_at(name, start, end), ranking)]
   }
