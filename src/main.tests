@@ -228,6 +228,35 @@ test "blanks at a name's start don't count, but other separators and signs do" w
   )
 }
 
+test "one report finds nothing in four lists that the old code had right" with scenarios {
+  expected = """
+    list "items"
+      pairs that differ: 0 of 3
+      circles: 0
+      items to move: 0 of 3
+    list "photos"
+      pairs that differ: 0 of 3
+      circles: 0
+      items to move: 0 of 3
+    list "paths"
+      pairs that differ: 0 of 3
+      circles: 0
+      items to move: 0 of 3
+    list "numbers"
+      pairs that differ: 0 of 1
+      circles: 0
+      items to move: 0 of 2
+
+    """
+  with_tool(() => {
+    scenarios.write_file("items", "item 1\nitem2\nitem 10\n")
+    scenarios.write_file("photos", "photo.jpg\nphoto 2.jpg\nphoto 10.jpg\n")
+    scenarios.write_file("paths", "trip/day 1\ntrip/notes\ntrip extras/map\n")
+    scenarios.write_file("numbers", "2\n 10\n")
+    expect run_command("report items photos paths numbers") == CommandResult { stdout: expected }
+  })
+}
+
 test "moves reports on each list" with scenarios {
   expected = """
     list "scans"

@@ -153,6 +153,18 @@ test "the order matches the model" (head: List<Fragment>, a: List<Fragment>, b: 
   expect (name(left) < name(right)) == new_model.precedes(left, right)
 }
 
+test "every short name has the place that the model gives it" {
+  alphabet = ["a", "é", "2", " ", "\t", "-", "_", ".", "/", "(", "\x01"]
+  var texts: List<Text> = [""], longest: List<Text> = [""]
+  for _ in 0..4 {
+    longest = longest.flat_map(text => alphabet.map(last => "{text}{last}"))
+    texts.extend(longest)
+  }
+
+  sorted = in_new_order(texts.map(text => name(text))).map(found => found.bytes.utf8_lossy())
+  for at in 1..sorted.size { expect new_model.precedes(sorted[at - 1], sorted[at]) }
+}
+
 test "a shuffled list sorts the same" (spellings: List<List<Fragment>>, seed: u64) {
   var names = spellings.map(fragments => name(spelled(fragments)))
   expected = in_new_order(names)

@@ -44,6 +44,13 @@ assert run(["moves"], rotated)[-1] == "  items to move: 1000 of 1000000"
 giants = ["9" * 10_000_000, "1" + "0" * 10_000_000]
 assert run(["sort"], giants[::-1]) == giants
 
+# The same with and without a space, and then gaps and an indent of ten million bytes.
+spaced = ["item" + giants[0], "item " + giants[1], "item" + giants[1] + "0"]
+assert run(["sort"], spaced[::-1]) == spaced
+gap = " ._\t" * 2_500_000
+gaps = ["a" + gap + "/z", "a" + gap + ".y", "a" + gap + "x", " \t" * 5_000_000 + "b", "c"]
+assert run(["sort"], gaps[::-1]) == gaps
+
 # These are evenly spaced round the 32-bit wrap, so the old code puts each before the next `half`
 # of them, going round. A triple is then a circle unless one of its names is before both others.
 half = 2500
