@@ -83,6 +83,7 @@ fn sort_key(name: [u8], ranking: Ranking) -> List<u8> {
       end = gap_end(name, at)
       is_indent = at == 0 and name[..end].all(byte => byte is ' ' | '\t')
       if not is_indent { key.extend([ranking[' '], gap_kind(name, at, end)]) }
+      proof gap_adds_its_key(name, at, end, ranking)
       at = end
     } else {
       if not is_sign(name, at) { key.push(ranking[name[at]]) }
@@ -123,6 +124,7 @@ const plain_gap: u8 = 2
 
 fn gap_kind(name: [u8], start: Int, end: Int) -> u8 {
   require 0 <= start < end <= name.size
+  claim result == gap_key(gap_at(name, start, end))
 
   if name[start..end].has('/') {
     folder_gap

@@ -10,9 +10,11 @@ spec fn is_unpadded(digits: [u8]) -> Bool {
   are_digits(digits) and (digits.size == 0 or digits[0] != '0')
 }
 
-// Whether `at` is a position that isn't inside a run of digits.
+// Whether `at` is a position that isn't inside a run of digits or a gap.
 spec fn is_boundary(name: [u8], at: Int) -> Bool {
-  0 <= at <= name.size and not (is_digit_at(name, at - 1) and is_digit_at(name, at))
+  0 <= at <= name.size
+    and not (is_digit_at(name, at - 1) and is_digit_at(name, at))
+    and not (is_gap_at(name, at - 1) and is_gap_at(name, at))
 }
 
 spec fn unpadded(digits: [u8]) -> [u8] {
@@ -41,8 +43,17 @@ spec fn value_key(value: Int) -> [u8] {
   if value < 0 { number_key(digits_of(-value), true) } else { number_key(digits_of(value), false) }
 }
 
+spec fn gap_key(gap: Gap) -> u8 {
+  match gap {
+    :folder => folder_gap
+    :extension => extension_gap
+    :plain => plain_gap
+  }
+}
+
 spec fn part_key(part: Part) -> [u8] {
-  if part.number is some(value) { [part.rank] + value_key(value) } else { [part.rank] }
+  if part.number is some(value) { return [part.rank] + value_key(value) }
+  if part.gap is some(gap) { [part.rank, gap_key(gap)] } else { [part.rank] }
 }
 
 spec fn key_of(list: [Part]) -> [u8] {
@@ -67,11 +78,35 @@ proof fn number_adds_its_key(name: [u8], start: Int, end: Int, ranking: Ranking)
   value_has_one_spelling(unpadded(name[start..end]))
 }
 
+proof fn gap_adds_its_key(name: [u8], start: Int, end: Int, ranking: Ranking) {
+  require 0 <= start < end <= name.size, not is_gap_at(name, start - 1)
+  require every at in start..end { is_gap_at(name, at) }
+
+  claim key_of(parts_until(name, end, ranking))
+    == key_of(parts_until(name, start, ranking))
+      + if start == 0 and is_indent_until(name, end) {
+        []
+      } else {
+        [ranking[' '], gap_key(gap_at(name, start, end))]
+      }
+
+  prove gap_start(name, end) == start
+}
+
 proof fn character_adds_its_key(name: [u8], at: Int, ranking: Ranking) {
-  require 0 <= at < name.size, not is_digit_at(name, at)
+  require 0 <= at < name.size, not is_digit_at(name, at), not is_gap_at(name, at)
 
   claim key_of(parts_until(name, at + 1, ranking))
-    == key_of(parts_until(name, at, ranking)) + key_of(character_parts(name, at, ranking))
+    == key_of(parts_until(name, at, ranking))
+      + (if is_sign_at(name, at) { [] } else { [ranking[name[at]]] })
+      + (if is_letter_at(name, at) and is_digit_at(name, at + 1) {
+        [ranking[' '], plain_gap]
+      } else {
+        []
+      })
+
+  before = parts_until(name, at, ranking)
+  prove key_of(before + [Part { rank: ranking[name[at]] }]) == key_of(before) + [ranking[name[at]]]
 }
 
 proof fn key_only_grows(list: [Part], count: Int) {
@@ -92,6 +127,8 @@ proof fn parts_only_grow(name: [u8], at: Int, end: Int, ranking: Ranking) {
   if at < end {
     if is_digit_at(name, end - 1) {
       parts_only_grow(name, at, digits_start(name, end), ranking)
+    } else if is_gap_at(name, end - 1) {
+      parts_only_grow(name, at, gap_start(name, end), ranking)
     } else {
       parts_only_grow(name, at, end - 1, ranking)
     }
@@ -101,12 +138,18 @@ proof fn parts_only_grow(name: [u8], at: Int, end: Int, ranking: Ranking) {
 proof fn same_start_has_same_parts(a: [u8], b: [u8], end: Int, ranking: Ranking) {
   require 0 <= end <= a.size, end <= b.size, every at in 0..end { a[at] == b[at] }
   require is_digit_at(a, end) == is_digit_at(b, end)
+  require is_letter_at(a, end) == is_letter_at(b, end)
   decreases end
 
   claim parts_until(a, end, ranking) == parts_until(b, end, ranking)
 
   if is_digit_at(a, end - 1) {
     start = digits_start(a, end)
+    same_start_has_same_parts(a, b, start, ranking)
+  } else if is_gap_at(a, end - 1) {
+    start = gap_start(a, end)
+    prove every at in 0..end { is_gap_at(a, at) == is_gap_at(b, at) }
+    prove gap_start(b, end) == start
     same_start_has_same_parts(a, b, start, ranking)
   } else if end > 0 {
     same_start_has_same_parts(a, b, end - 1, ranking)
@@ -245,7 +288,8 @@ proof fn keys_go_by_parts(a: [Part], b: [Part], at: Int) {
         key_of(b),
       )
     } else {
-      lower_part_decides(head, part_key(a[at]), part_key(b[at]), 0, key_of(a), key_of(b))
+      deciding = if a[at].rank == b[at].rank { 1 } else { 0 }
+      lower_part_decides(head, part_key(a[at]), part_key(b[at]), deciding, key_of(a), key_of(b))
     }
   }
 }

@@ -24,7 +24,7 @@ spec fn parts_until(name: [u8], end: Int, ranking: Ranking) -> [Part] {
 
   if is_gap_at(name, end - 1) {
     // Spaces and tabs at the start don't count. If the gap goes on, they don't change its kind.
-    if every at in 0..end { name[at] is ' ' | '\t' } { return [] }
+    if is_indent_until(name, end) { return [] }
 
     start = gap_start(name, end)
     return parts_until(name, start, ranking) + [gap_part(gap_at(name, start, end), ranking)]
@@ -75,6 +75,10 @@ spec fn is_sign_at(name: [u8], at: Int) -> Bool {
 
 spec fn is_gap_at(name: [u8], at: Int) -> Bool {
   is_separator_at(name, at) and not is_sign_at(name, at)
+}
+
+spec fn is_indent_until(name: [u8], end: Int) -> Bool {
+  end <= name.size and every at in 0..end { name[at] is ' ' | '\t' }
 }
 
 // Where the gap that ends at `end` begins.
@@ -209,10 +213,11 @@ pub proof fn padding_does_not_hide_a_later_number(a: CName, b: CName, ranking: R
 
   same_start_has_same_parts(a, b, 5, ranking)
   prove parts_until(a, 7, ranking) == parts_until(b, 6, ranking)
-  prove parts_until(a, 14, ranking) == parts_until(b, 13, ranking) by {
-    unfold parts_until(a, 14, ranking) 7
-    unfold parts_until(b, 13, ranking) 7
-  }
+  prove parts_until(a, 8, ranking) == parts_until(b, 7, ranking)
+  prove parts_until(a, 10, ranking) == parts_until(b, 9, ranking)
+  prove parts_until(a, 12, ranking) == parts_until(b, 11, ranking)
+  prove parts_until(a, 13, ranking) == parts_until(b, 12, ranking)
+  prove parts_until(a, 14, ranking) == parts_until(b, 13, ranking)
 
   numbers_go_by_value_after_like_parts(a, 14, 15, b, 13, 15, ranking)
 }
