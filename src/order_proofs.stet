@@ -156,6 +156,23 @@ proof fn same_start_has_same_parts(a: [u8], b: [u8], end: Int, ranking: Ranking)
   }
 }
 
+proof fn a_space_is_always_read(word: [u8], name: [u8], start: Int, ranking: Ranking) {
+  require is_letter_at(word, word.size - 1), is_digit_at(name, start)
+  require name[..start] == word or name[..start] == word + [' ']
+
+  claim parts_until(name, start, ranking) == parts(word, ranking) + [gap_part(:plain, ranking)]
+  claim not has_minus_before(name, start)
+
+  prove every at in 0..word.size { name[at] == word[at] }
+
+  same_start_has_same_parts(word, name, word.size - 1, ranking)
+  if start > word.size {
+    prove name[word.size] == ' '
+    prove gap_start(name, start) == word.size
+    prove parts_until(name, word.size, ranking) == parts(word, ranking)
+  }
+}
+
 proof fn value_has_one_spelling(digits: [u8]) {
   require is_unpadded(digits)
   decreases digits.size

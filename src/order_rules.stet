@@ -192,6 +192,29 @@ pub proof fn numbers_go_by_value_after_like_parts(
   early_part_decides(a, a_end, b, b_end, ranking)
 }
 
+// Item 2 comes before item 10, whether or not either has a space between the word and its number.
+pub proof fn a_space_does_not_hide_a_number(
+  word: [u8],
+  a: CName,
+  a_start: Int,
+  a_end: Int,
+  b: CName,
+  b_start: Int,
+  b_end: Int,
+  ranking: Ranking,
+) {
+  require is_letter_at(word, word.size - 1)
+  require is_number_at(a, a_start, a_end), a[..a_start] == word or a[..a_start] == word + [' ']
+  require is_number_at(b, b_start, b_end), b[..b_start] == word or b[..b_start] == word + [' ']
+  require value_of_digits(a[a_start..a_end], 10) < value_of_digits(b[b_start..b_end], 10)
+
+  claim Name(a, ranking) < Name(b, ranking)
+
+  a_space_is_always_read(word, a, a_start, ranking)
+  a_space_is_always_read(word, b, b_start, ranking)
+  numbers_go_by_value_after_like_parts(a, a_start, a_end, b, b_start, b_end, ranking)
+}
+
 spec fn starts_with_whole(name: [u8], start: [u8]) -> Bool {
   start.is_prefix_of(name) and not is_digit_at(name, start.size)
 }
