@@ -41,6 +41,12 @@ test "every byte has the rank that's written down for it" {
   expect Legacy.ranking() == old_model.ranking()
 }
 
+test "no other byte has the rank of 0 or of the space" {
+  ranking = Legacy.ranking()
+  byte: u8 = each('0', ' ')
+  expect ranking.count(rank => rank == ranking[byte]) == 1
+}
+
 test "the comparison follows that ranking, for every two bytes" {
   names: List<CName> = List.filled_by(255, at => ['x', u8(at + 1), 'y'])
   for name in names {

@@ -1,7 +1,7 @@
 // The new order. Each name gets a key, and names compare as their keys' bytes do, so there can be
 // no circles. A key has a part for each number, each gap (a run of separators) and each other
 // character.
-part order_rules, order_proofs
+part order_rules, order_proofs, folder_proofs
 
 import ./legacy { CName, Ranking }
 

@@ -267,3 +267,52 @@ pub proof fn characters_keep_their_ranks(a: CName, b: CName, ranking: Ranking) {
   key_is_the_ranks(a, a.size, ranking)
   key_is_the_ranks(b, b.size, ranking)  // So the keys are the two lists that were compared above.
 }
+
+spec fn is_folder(name: [u8]) -> Bool { name.size > 0 and name[name.size - 1] == '/' }
+
+// Whether a name starts with a folder that has these parts.
+spec fn is_in_folder_like(name: [u8], folder: [Part], ranking: Ranking) -> Bool {
+  any end in 0..=name.size {
+    is_folder(name[..end]) and parts(name[..end], ranking) == folder
+  }
+}
+
+// Whether `0` and the space each have a rank to themselves, as a test shows for the C code.
+spec fn keeps_numbers_and_gaps_apart(ranking: Ranking) -> Bool {
+  every byte in 0..256 {
+    (ranking[byte] == ranking['0']) == (byte == '0')
+      and (ranking[byte] == ranking[' ']) == (byte == ' ')
+  }
+}
+
+// Between two names that start with a folder, every name starts with one that reads like it.
+pub proof fn a_folder_stays_together(
+  folder: [u8],
+  first: CName,
+  middle: CName,
+  last: CName,
+  ranking: Ranking,
+) {
+  require keeps_numbers_and_gaps_apart(ranking)
+  require is_folder(folder), folder.is_prefix_of(first), folder.is_prefix_of(last)
+
+  claim if Name(first, ranking) <= Name(middle, ranking) <= Name(last, ranking) {
+    is_in_folder_like(middle, parts(folder, ranking), ranking)
+  }
+
+  start = parts(folder, ranking)
+  if not precedes(middle, first, ranking) and not precedes(last, middle, ranking) {
+    files_start_with_their_folder(folder, first, first.size, ranking)
+    files_start_with_their_folder(folder, last, last.size, ranking)
+    parts_are_told_apart(first, first.size, ranking)
+    parts_are_told_apart(middle, middle.size, ranking)
+    middle_shares_the_start(
+      parts(first, ranking),
+      parts(middle, ranking),
+      parts(last, ranking),
+      start.size,
+      ranking,
+    )
+    a_folder_gap_ends_a_folder(middle, middle.size, start, ranking)
+  }
+}

@@ -1,0 +1,113 @@
+// Why a folder's files stay together. Their parts all start with the folder's, so the parts of any
+// name between two of them do too, and that name can be cut at a slash to read like the folder.
+part of order
+
+// Whatever follows a folder's last slash in the same gap changes nothing.
+proof fn folder_ends_with_its_gap(folder: [u8], name: [u8], start: Int, ranking: Ranking) {
+  require is_folder(folder), folder.is_prefix_of(name), 0 <= start < folder.size
+  require not is_gap_at(name, start - 1), every at in start..folder.size { is_gap_at(name, at) }
+
+  claim parts(folder, ranking) == parts_until(name, start, ranking) + [gap_part(:folder, ranking)]
+
+  prove every at in 0..folder.size { is_gap_at(folder, at) == is_gap_at(name, at) }
+  prove gap_start(folder, folder.size) == start
+
+  same_start_has_same_parts(folder, name, start, ranking)
+}
+
+proof fn files_start_with_their_folder(folder: [u8], name: [u8], end: Int, ranking: Ranking) {
+  require is_folder(folder), folder.is_prefix_of(name), folder.size <= end <= name.size
+  decreases end
+
+  claim parts(folder, ranking).is_prefix_of(parts_until(name, end, ranking))
+
+  prove name[folder.size - 1] == '/'
+
+  if is_digit_at(name, end - 1) {
+    files_start_with_their_folder(folder, name, digits_start(name, end), ranking)
+  } else if not is_gap_at(name, end - 1) {
+    files_start_with_their_folder(folder, name, end - 1, ranking)
+  } else if gap_start(name, end) >= folder.size {
+    files_start_with_their_folder(folder, name, gap_start(name, end), ranking)
+  } else {
+    folder_ends_with_its_gap(folder, name, gap_start(name, end), ranking)
+  }
+}
+
+// Whether each part's rank tells if it's a number, a gap or neither. Of two such parts that differ,
+// one is lower.
+spec fn are_told_apart(list: [Part], ranking: Ranking) -> Bool {
+  every at in 0..list.size {
+    (list[at].rank == ranking['0']) == (list[at].number is not none)
+      and (list[at].rank == ranking[' ']) == (list[at].gap is not none)
+  }
+}
+
+proof fn parts_are_told_apart(name: [u8], end: Int, ranking: Ranking) {
+  require keeps_numbers_and_gaps_apart(ranking), 0 <= end <= name.size
+  decreases end
+
+  claim are_told_apart(parts_until(name, end, ranking), ranking)
+
+  if is_digit_at(name, end - 1) {
+    parts_are_told_apart(name, digits_start(name, end), ranking)
+  } else if is_gap_at(name, end - 1) {
+    parts_are_told_apart(name, gap_start(name, end), ranking)
+  } else if end > 0 {
+    parts_are_told_apart(name, end - 1, ranking)
+  }
+}
+
+// If the middle list left the others' shared start, it would go before both or after both.
+proof fn middle_shares_the_start(
+  first: [Part],
+  middle: [Part],
+  last: [Part],
+  count: Int,
+  ranking: Ranking,
+) {
+  require 0 <= count <= first.size, count <= last.size, first[..count] == last[..count]
+  require not key_of(middle).less(key_of(first)), not key_of(last).less(key_of(middle))
+  require are_told_apart(first, ranking), are_told_apart(middle, ranking)
+  require ranking['0'] != ranking[' ']
+  decreases count
+
+  claim count <= middle.size and middle[..count] == first[..count]
+
+  if count > 0 {
+    at = count - 1
+    middle_shares_the_start(first, middle, last, at, ranking)
+    if at == middle.size or is_lower_part(middle[at], first[at]) {
+      keys_go_by_parts(middle, first, at)
+    } else if is_lower_part(last[at], middle[at]) {
+      keys_go_by_parts(last, middle, at)
+    } else {
+      prove middle[at] == first[at]
+    }
+  }
+}
+
+proof fn a_folder_gap_ends_a_folder(name: [u8], end: Int, list: [Part], ranking: Ranking) {
+  require 0 <= end <= name.size, list.is_prefix_of(parts_until(name, end, ranking))
+  require list.size > 0, list[list.size - 1].gap == :folder
+  decreases end
+
+  claim is_in_folder_like(name, list, ranking)
+
+  if is_digit_at(name, end - 1) {
+    a_folder_gap_ends_a_folder(name, digits_start(name, end), list, ranking)
+  } else if not is_gap_at(name, end - 1) {
+    a_folder_gap_ends_a_folder(name, end - 1, list, ranking)
+  } else if list.size <= parts_until(name, gap_start(name, end), ranking).size {
+    a_folder_gap_ends_a_folder(name, gap_start(name, end), list, ranking)
+  } else if name[end - 1] != '/' {
+    start = gap_start(name, end)
+    prove any at in start..end - 1 { name[at] == '/' }
+    prove gap_start(name, end - 1) == start
+    prove parts_until(name, end - 1, ranking) == parts_until(name, end, ranking)
+    a_folder_gap_ends_a_folder(name, end - 1, list, ranking)
+  } else {
+    folder_ends_with_its_gap(name[..end], name, gap_start(name, end), ranking)
+    prove is_folder(name[..end]) and parts(name[..end], ranking) == list
+  }
+}
