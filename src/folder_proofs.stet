@@ -10,7 +10,6 @@ proof fn folder_ends_with_its_gap(folder: [u8], name: [u8], start: Int, ranking:
   claim parts(folder, ranking) == parts_until(name, start, ranking) + [gap_part(:folder, ranking)]
 
   prove every at in 0..folder.size { is_gap_at(folder, at) == is_gap_at(name, at) }
-  prove gap_start(folder, folder.size) == start
 
   same_start_has_same_parts(folder, name, start, ranking)
 }
@@ -20,8 +19,6 @@ proof fn files_start_with_their_folder(folder: [u8], name: [u8], end: Int, ranki
   decreases end
 
   claim parts(folder, ranking).is_prefix_of(parts_until(name, end, ranking))
-
-  prove name[folder.size - 1] == '/'
 
   if is_digit_at(name, end - 1) {
     files_start_with_their_folder(folder, name, digits_start(name, end), ranking)
@@ -81,8 +78,6 @@ proof fn middle_shares_the_start(
       keys_go_by_parts(middle, first, at)
     } else if is_lower_part(last[at], middle[at]) {
       keys_go_by_parts(last, middle, at)
-    } else {
-      prove middle[at] == first[at]
     }
   }
 }
@@ -102,12 +97,11 @@ proof fn a_folder_gap_ends_a_folder(name: [u8], end: Int, list: [Part], ranking:
     a_folder_gap_ends_a_folder(name, gap_start(name, end), list, ranking)
   } else if name[end - 1] != '/' {
     start = gap_start(name, end)
-    prove any at in start..end - 1 { name[at] == '/' }
     prove gap_start(name, end - 1) == start
     prove parts_until(name, end - 1, ranking) == parts_until(name, end, ranking)
     a_folder_gap_ends_a_folder(name, end - 1, list, ranking)
   } else {
+    // This slash is where the name is cut.
     folder_ends_with_its_gap(name[..end], name, gap_start(name, end), ranking)
-    prove is_folder(name[..end]) and parts(name[..end], ranking) == list
   }
 }

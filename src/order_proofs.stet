@@ -89,8 +89,6 @@ proof fn gap_adds_its_key(name: [u8], start: Int, end: Int, ranking: Ranking) {
       } else {
         [ranking[' '], gap_key(gap_at(name, start, end))]
       }
-
-  prove gap_start(name, end) == start
 }
 
 proof fn character_adds_its_key(name: [u8], at: Int, ranking: Ranking) {
@@ -163,12 +161,8 @@ proof fn a_space_is_always_read(word: [u8], name: [u8], start: Int, ranking: Ran
   claim parts_until(name, start, ranking) == parts(word, ranking) + [gap_part(:plain, ranking)]
   claim not has_minus_before(name, start)
 
-  prove every at in 0..word.size { name[at] == word[at] }
-
   same_start_has_same_parts(word, name, word.size - 1, ranking)
   if start > word.size {
-    prove name[word.size] == ' '
-    prove gap_start(name, start) == word.size
     prove parts_until(name, word.size, ranking) == parts(word, ranking)
   }
 }

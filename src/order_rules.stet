@@ -305,7 +305,7 @@ pub proof fn a_folder_stays_together(
     files_start_with_their_folder(folder, first, first.size, ranking)
     files_start_with_their_folder(folder, last, last.size, ranking)
     parts_are_told_apart(first, first.size, ranking)
-    parts_are_told_apart(middle, middle.size, ranking)
+    parts_are_told_apart(middle, middle.size, ranking)  // So the two can be compared at each part.
     middle_shares_the_start(
       parts(first, ranking),
       parts(middle, ranking),
