@@ -1,7 +1,10 @@
 # Notes
 
 ## Open questions
-- **Should `item2` go before `item 10`?** It goes after, since a separator ranks below a digit. Likewise ` 10` is before `2`, and `photo 2.jpg` is before `photo.jpg`. The old code had all three the other way round. Ignoring separators before a number would restore them.
+Each says what the program does today.
+
+- **Should a space be read before a number whose word doesn't end in a letter?** It's read only after a letter, so `C# 10` is before `C#2`, and `(a) 10` is before `(a)2`. The old code has both the other way round.
+- **Should an extension that starts with a digit put a file before its copies?** It doesn't, since it can't be told from the number in `photo.3.jpg`. So `backup 2.7z` is before `backup.7z`. The old code has them the other way round.
 
 ## Rules that must always hold
 1. However I shuffle a list, it sorts the same, with no name lost or added.

@@ -50,8 +50,27 @@ punctuation, digits, letters in either case, and last the bytes outside ASCII.
 | Long numbers | wrap at 32 bits | go by value |
 | Leading zeros | two padded numbers go by text, and any others by value | don't change the value |
 | Signs | any `-` before a digit is a minus, so `file-10` < `file-2` | `-` or `+` before a digit is a sign only at the start, or after a space, a tab, `_`, `(`, `[` or `=` |
-| Separators | spaces are skipped | a run of spaces, tabs, `-`, `_`, `.` and `/` ranks as one space |
+| Separators | spaces are skipped | a run of spaces, tabs, `-`, `_`, `.` and `/` counts once, and ranks as a space beside any other character |
 | Ties | `Item 2` ties with `item 02` | are settled by the names' bytes |
+
+The new order reads a name with three more rules. A letter here is A to Z in either case, or any
+byte outside ASCII.
+
+1. A number right after a letter reads as if a space stood before it. So `item2` reads like
+   `item 2`, and goes before `item 10`, `item a` and `item(a)`. Nothing is added after a number, so
+   `12 Main St` is before `12B Main St`.
+2. Spaces and tabs at the start of a name don't count. Other separators there do.
+3. Runs of separators come in three kinds, and runs of one kind read alike, so `vol 2` is before
+   `vol. 10`. From the lowest:
+   - A run with a `/` in it. So `trip/notes` is before `trip.txt` and `trip extras/map`.
+   - A run that ends in a point and has a letter right after it. So `photo.jpg` is before
+     `photo 2.jpg`.
+   - Any other run, and the space that's read before a number.
+
+Names that read alike to the end go by all of their own bytes, and every name is printed as it was.
+
+A folder's files stay together, with one limit: folders whose names read alike, such as `Trip` and
+`trip`, can still mingle. So can `day2` and `day 02`, or `trip` and its subfolder `trip/_`.
 
 ## What's proved
 
@@ -62,12 +81,16 @@ They start from a list's names. Reading those from a file is only tested.
   name, and gives the same list however the names were shuffled. `sort` prints exactly that list.
 - **Numbers.** Of two names that read alike up to a number, the one with the lower value there goes
   first, however long the numbers are, whatever their signs and padding, and whatever follows. The
-  starts may differ in separators, in the padding of earlier numbers, and in characters of equal
-  rank. So `disc 01 track 2` is before `disc 1 track 10`, `t -3` is before `t 2`, and `Item 2` is
-  before `item 10` as long as the C code ranks `I` with `i`.
-- **Other characters.** Of two names that read alike up to characters of different ranks, the one
-  with the lower rank goes first, and so does one that ends there. Names that read alike to the end
-  go by their bytes. src/order_rules.stet defines how a name is read, apart from the code.
+  starts may differ in separators of one kind, in the padding of earlier numbers, and in characters
+  of equal rank. So `disc 01 track 2` is before `disc 1 track 10`, `t -3` is before `t 2`, and
+  `Item 2` is before `item 10` as long as the C code ranks `I` with `i`. After a word that ends in a
+  letter, it doesn't matter whether either name has a space before its number.
+- **Folders.** Between two names that start with a folder and its `/`, every name starts with a
+  folder that reads like it, as long as the C code gives the space and `0` each a rank of its own.
+- **Other characters.** Of two names that read alike up to characters of different ranks, or runs of
+  separators of different kinds, the one with the lower goes first, and so does one that ends there.
+  Names that read alike to the end go by their bytes. src/order_rules.stet defines how a name is
+  read, apart from the code.
 - **Pairs and circles.** The C code is asked about every two different names of a list, and
   shuffling the list doesn't change what's asked. By its answers, each pair and circle that's found
   is real, and is found once. None is missed, or with `--show N`, none of the first N. The count of
@@ -82,7 +105,7 @@ They start from a list's names. Reading those from a file is only tested.
 - The C code: the rank of each of the 256 bytes, and the comparison and its faults, against a model
   in Stet. That includes src/legacy.c, which hands it the names. The proofs take its answers as
   they come. They don't say where a number goes beside another character that has the rank of `0`,
-  and the tests show that there's no such character.
+  or a run of separators beside one that has the space's. The tests show that there are none.
 - The count of circles beyond `--show N`, which comes from the bit set library's own counts.
 - Reading the lists: that no item is lost or added, and that a line gives the same name wherever it
   is in the file.
