@@ -61,9 +61,15 @@ test "a file goes before its copies, however they're marked" (
   stem = spelled(start) + each("m", "7", ")")
   extension = each(".z", ".Z", ".é") + spelled(extension_end)
   n = "1{number(count)}"
-  for mark in [n, " {n}", "-{n}", "_{n}", ".{n}", ". {n}", " ({n})", " copy", " - Copy", "_old"] {
+  for mark in [" {n}", "-{n}", "_{n}", ".{n}", ". {n}", " ({n})", " copy", " - Copy", "_old"] {
     expect rises([stem + extension, stem + mark + extension])
   }
+
+  if not stem.ends_with("7") { expect rises([stem + extension, stem + n + extension]) }
+}
+
+test "digits that are added to a number make another number, and not a copy" {
+  expect rises(["-71.z", "-7.z", "7.z", "71.z"])
 }
 
 test "a point starts an extension before each letter, and before no other character" {
