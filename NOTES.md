@@ -1,20 +1,19 @@
 # Notes
 
 ## Open questions
-Each says what the program does today.
-
-- **Should a space be read before a number whose word doesn't end in a letter?** It's read only after a letter, so `C# 10` is before `C#2`, and `(a) 10` is before `(a)2`. The old code has both the other way round.
-- **Should an extension that starts with a digit put a file before its copies?** It doesn't, since it can't be told from the number in `photo.3.jpg`. So `backup 2.7z` is before `backup.7z`. The old code has them the other way round.
+None.
 
 ## Rules that must always hold
 1. However I shuffle a list, it sorts the same, with no name lost or added.
 2. The new order never goes in a circle, and two different names never tie.
-3. Item 2 comes before item 10: numbers go by value, however long they are, however many zeros pad them, and whether or not either has a space between the word and its number.
+3. Item 2 comes before item 10: numbers go by value, however long they are, however many zeros pad them, and whether or not either has a space between the word and its number. A word ends in a letter.
 4. Apart from numbers, signs and separators, characters rank as they did in the old code.
 5. Making the reported moves turns my saved list into the new order.
 6. No other way of getting there touches fewer items.
 7. Every differing pair and every circle that's reported is real, and none is missed.
 8. A folder's files stay together: between two names that start with `trip/`, every name starts with `trip/` or with something that reads like it. The same goes for any folder.
+9. Making the steps one at a time, as worded, turns my saved list into the new order, touching as few items as possible. The undo steps bring back exactly my saved list.
+10. `replay` never loses, adds or alters a name, and never makes a step that doesn't fit.
 
 ## Other rules
 - `-` or `+` is a sign only when a digit follows it, and it starts the name or follows a space, a tab, `_`, `(`, `[` or `=`. So `temp -5` is negative, and `file-5` and `2027-01-06` aren't.
@@ -22,6 +21,13 @@ Each says what the program does today.
 - A point or a comma is never part of a number. So `1.9` is before `1.10`, `1.5` is before `1.25`, and `1,000` is before `999`.
 - Only 0 to 9 are digits. So the full-width `１０` is before `２`, as in the old code.
 - Moves start from the list as it's saved, and all the items come out before any goes back.
+- `steps` moves the very items that `moves` names, in the same order, even among repeated names. Each goes directly below the one that ends up directly above it, or to the top.
+- With `--blocks`, a step takes along the following steps' items, for as long as each stands directly below the last one taken, just before the step, and ends up directly below it too.
+- `--undo` gives the same steps, last first, numbered from 1, with `from` and `to` swapped. Each ends by saying where it puts its item back.
+- A plan is one `list` line, then steps numbered from 1, and then totals, which may be left off. Its lines are read as a list's are. `replay` refuses the first line that's out of form, is out of place or doesn't fit, and prints nothing.
+- A plan's spaces and numbers are written as `steps` writes them. So an empty line, `step 01` and `and the next 0` are out of form. So is a line with a zero byte, which is only reported if the lines above it fit.
+- The name on a plan's `list` line can be any text in quotes, with the escapes that reports use. A step's names have to be escaped exactly as `steps` would, so `"\x61"` doesn't fit `a`.
+- A step from a line to the same line fits, and counts in the totals.
 - A circle is three names of which the old code says A < B, B < C and C < A. A pair that it ties, or contradicts itself on, is reported as a pair and is in no circle. So `010`, `02` and `10` give `circles: 0`.
 - A name is any bytes but zero, and needn't be UTF-8. A zero byte is refused with its line number, since the C code would stop there.
 - An empty line is an item, and so is each repeat of a name. Pairs and circles count a repeated name once, and never mix two lists.
