@@ -67,6 +67,10 @@ byte outside ASCII.
      `photo 2.jpg`.
    - Any other run, and the space that's read before a number.
 
+The first and third rules each have a limit. A word ends in a letter, so no space is read in `C#2` or
+`(a)2`, and they go after `C# 10` and `(a) 10`. An extension starts with a letter, so `backup.7z`
+goes after `backup 2.7z`.
+
 Names that read alike to the end go by all of their own bytes, and every name is printed as it was.
 
 A folder's files stay together, with one limit: folders whose names read alike, such as `Trip` and

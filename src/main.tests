@@ -204,6 +204,13 @@ test "a point goes before other separators only if a letter follows it" with sce
   )
 }
 
+test "a word ends in a letter, and an extension starts with one" with scenarios {
+  expect_sorted_as(
+    "C#2|C# 10|(a)2|(a) 10|backup.7z|backup 2.7z",
+    "(a) 10|(a)2|backup 2.7z|backup.7z|C# 10|C#2",
+  )
+}
+
 test "a folder's files that are together needn't move" with scenarios {
   expect_nothing_to_report(["trip/day 1", "trip/notes", "trip extras/map"])
 }
