@@ -76,6 +76,19 @@ pub proof fn no_moves_are_fewer(names: [Name], others: [Move]) {
   each_move_touches_one(names.size, others)
 }
 
+// The positions of the items that `moves` leave alone.
+pub fn staying_positions(size: Size, moves: [Move]) -> List<Int> {
+  var is_moving = List.filled(size, false)
+  for move in moves { is_moving[move.from] = true }
+
+  var staying = List<Int>()
+  for at in 0..size {
+    if not is_moving[at] { staying.push(at) }
+  }
+
+  staying
+}
+
 // Merges the moving items into the staying ones. Each lands after those that were moved before it,
 // and the staying ones that it has passed.
 fn insertions(names: [Name], staying: [Int], moving: [Int]) -> List<Move> {

@@ -1,0 +1,32 @@
+// Turns the fewest moves into steps that can be made one at a time.
+import ./counts { Counts }
+import ./moves { Move }
+import ./order { Name }
+
+// Moves `count` neighbors together. The first of them is at `from` just before the step, and at
+// `to` just after it.
+pub data Step { from: Size, count: Size = 1, to: Size }
+
+// A step for each of the fewest moves, in the same order.
+pub fn single_steps(names: [Name]) -> List<Step> {
+  one_at_a_time(names.size, moves.fewest_moves(names))
+}
+
+// The list is kept as groups. Group 0 is the top, and group p + 1 starts as the item at p. A step
+// empties its item's group, and adds the item to the group of the staying item that ends up nearest
+// above it. An item's position is then the size of all that's before it, so only sizes are stored.
+fn one_at_a_time(size: Size, plan: [Move]) -> List<Step> {
+  staying = moves.staying_positions(size, plan)
+  var sizes = Counts(List.filled_by(size + 1, group => min(group, 1))), steps = List<Step>()
+  for at, move in plan {
+    passed = move.to - at
+    target = if passed == 0 { 0 } else { staying[passed - 1] + 1 }
+    from = sizes.sum_before(move.from + 1)
+    sizes.add(move.from + 1, -1)
+    to = sizes.sum_before(target + 1)
+    sizes.add(target, 1)
+    steps.push(Step { from, to })
+  }
+
+  steps
+}

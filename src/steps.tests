@@ -1,0 +1,39 @@
+import ./legacy { Legacy }
+import ./steps_model
+
+// There are few of these, so that a generated list has repeats.
+type Number = Int where 0 <= it <= 12
+
+fn items(numbers: [Int]) -> List<Name> {
+  ranking = Legacy.ranking()
+  numbers.map(number => Name(copy "item {number}".bytes, ranking))
+}
+
+fn after(numbers: [Int], steps: [Step]) -> List<Int> {
+  var list = copy numbers
+  for step in steps { steps_model.make(edit list, step) }
+  list
+}
+
+fn expect_right_steps(numbers: [Int]) {
+  names = items(numbers)
+  steps = single_steps(names)
+  expect steps == steps_model.steps_for(names.size, moves.fewest_moves(names))
+  expect after(numbers, steps) == numbers.sorted()
+  expect steps.all(step => step.from != step.to)
+}
+
+test "a step's positions are those of the list as it then is" {
+  expect single_steps(items([10, 2, 3, 1])) == [Step { from: 3, to: 0 }, Step { from: 1, to: 3 }]
+  expect single_steps(items([])) == []
+}
+
+test "every list of five items gets the model's steps" {
+  for code in 0..5.pow(5) {
+    expect_right_steps(List.filled_by(5, place => code / 5.pow(place) % 5))
+  }
+}
+
+test "any list gets the model's steps" (numbers: List<Number>) {
+  expect_right_steps(numbers.map(number => Int(number)))
+}
