@@ -5,6 +5,7 @@ import system
 import ./legacy { Legacy }
 import ./lists
 import ./order { Name }
+import ./plans
 import ./quoting { quoted }
 import ./report
 
@@ -14,6 +15,7 @@ type Command =
   | pairs(files: Files, Listing)    // list the pairs on which the old and the new order differ
   | circles(files: Files, Listing)  // list the triples that the old code orders in a circle
   | moves(files: Files)             // list the fewest items to move in each list
+  | steps(files: Files)             // list those moves as steps to make one at a time
   | sort(file: cli.FileOrDash)      // print a list in the new order
 
 type Files = List<cli.FileOrDash>
@@ -63,12 +65,16 @@ fn print_names(names: [Name]) {
   })
 }
 
+fn heading(file: cli.FileOrDash) -> Text { "list {quoted(system.raw_name_bytes(file.text()))}\n" }
+
+// Every list is read first, so that a bad file doesn't leave half a report.
+fn read_lists(files: Files) -> List<List<Name>> { files.map(file => read_list(file)) }
+
 fn print_report(files: Files, sections: [Section], limit: Size?) {
-  // Every list is read first, so that a bad file doesn't leave half a report.
-  saved = files.map(file => read_list(file))
+  saved = read_lists(files)
   io.with_stdout(add => {
     for at, names in saved {
-      add("list {quoted(system.raw_name_bytes(files[at].text()))}\n")
+      add(heading(files[at]))
       for section in sections {
         match section {
           :pairs => report.write_pairs(names, limit, add)
@@ -80,12 +86,23 @@ fn print_report(files: Files, sections: [Section], limit: Size?) {
   })
 }
 
+fn print_plans(files: Files) {
+  saved = read_lists(files)
+  io.with_stdout(add => {
+    for at, names in saved {
+      add(heading(files[at]))
+      plans.write_plan(names, add)
+    }
+  })
+}
+
 fn run(command: Command) {
   match command {
     :report(files, listing) => print_report(files, Section.all, listing.show)
     :pairs(files, listing) => print_report(files, [:pairs], listing.show)
     :circles(files, listing) => print_report(files, [:circles], listing.show)
     :moves(files) => print_report(files, [:moves], none)
+    :steps(files) => print_plans(files)
     :sort(file) => print_sorted(file)
   }
 }

@@ -419,6 +419,56 @@ test "every command prints what the models say" (spellings: ShortList, limit: Sm
   with_tool(() => expect_what_the_models_say(names, limit))
 }
 
+const mix: Str = "track 10\ntrack 2\ntrack 3\ntrack 1\n"
+const late_tracks: Str = "track 10\ntrack 11\ntrack 1\ntrack 2\ntrack 3\n"
+const repeats: Str = "b\nsay \"hi\", after \"b\"\na\nb\n\nb\nc\n"
+
+test "steps prints a plan for each list" with scenarios {
+  expected = """
+    list "mix"
+      step 1: move "track 1" from line 4 to line 1, at the top
+      step 2: move "track 10" from line 2 to line 4, after "track 3"
+      steps: 2, items to move: 2 of 4
+    list "tracks"
+      step 1: move "track 10" from line 1 to line 5, after "track 3"
+      step 2: move "track 11" from line 1 to line 5, after "track 10"
+      steps: 2, items to move: 2 of 5
+    list "done"
+      steps: 0, items to move: 0 of 2
+    list "none"
+      steps: 0, items to move: 0 of 0
+
+    """
+  with_tool(() => {
+    scenarios.write_file("mix", mix)
+    scenarios.write_file("tracks", late_tracks)
+    scenarios.write_file("done", "item2\nitem 10\n")
+    scenarios.write_file("none", "")
+    expect run_command("steps mix tracks done none") == CommandResult { stdout: expected }
+  })
+}
+
+test "steps quotes its names, and tells repeated ones apart by their lines" with scenarios {
+  expected = """
+    list "-"
+      step 1: move "" from line 5 to line 1, at the top
+      step 2: move "b" from line 2 to line 6, after "b"
+      step 3: move "say \\"hi\\", after \\"b\\"" from line 2 to line 7, after "c"
+      steps: 3, items to move: 3 of 7
+
+    """
+  with_tool(() => {
+    expect run_command("steps -", input: repeats) == CommandResult { stdout: expected }
+  })
+}
+
+test "steps prints nothing if any list can't be read" with scenarios {
+  with_tool(() => {
+    run = run_command(each("steps scans x", "steps scans zero", "steps", "steps - -"))
+    expect run.exit_code == 2 and run.stdout == ""
+  })
+}
+
 test "bad input and bad arguments exit with 2" with scenarios {
   with_tool(() => {
     expect run_command("moves scans x")

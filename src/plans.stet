@@ -1,0 +1,51 @@
+// Words a plan's steps, by making them on the list one after another.
+import ./order { Name }
+import ./quoting { quoted }
+import ./rope { Rope }
+import ./steps { Step }
+
+// What a plan says of a step. The names are in quotes, and `above` is none at the top.
+data Wording { step: Step, item: Text, above: Text? }
+
+data Totals { steps: Int, moved: Int, size: Int }
+
+// `list` is as it stands just before the step.
+fn wording(list: Rope<Name>, step: Step) -> Wording {
+  item = quoted(list.item(step.from).bytes)
+  if step.to == 0 { return Wording { step, item, above: none } }
+
+  // An item that the step passes on its way down is still below the step's own items.
+  above = if step.to <= step.from { step.to - 1 } else { step.to - 1 + step.count }
+  Wording { step, item, above: quoted(list.item(above).bytes) }
+}
+
+fn make(edit list: Rope<Name>, step: Step) {
+  run = list.cut(step.from, step.from + step.count)
+  list.paste(step.to, run)
+}
+
+fn totals(plan: [Step], size: Int) -> Totals {
+  Totals { steps: plan.size, moved: plan.sum(step => Int(step.count)), size }
+}
+
+fn Wording.ending(self) -> Text {
+  if @above is some(name) { "after {name}" } else { "at the top" }
+}
+
+fn Wording.line(self, number: Int) -> Text {
+  lines = "from line {@step.from + 1} to line {@step.to + 1}"
+  "  step {number}: move {@item} {lines}, {@ending()}"
+}
+
+fn Totals.line(self) -> Text { "  steps: {@steps}, items to move: {@moved} of {@size}" }
+
+pub fn write_plan<E>(names: [Name], add: fn([u8]) fails E) {
+  plan = steps.single_steps(names)
+  var list = rope.from_list(names)
+  for at, step in plan {
+    add("{wording(list, step).line(at + 1)}\n")
+    make(edit list, step)
+  }
+
+  add("{totals(plan, names.size).line()}\n")
+}
