@@ -11,12 +11,12 @@ import ./report
 
 // Sorts item 2 before item 10. A FILE has one name on each line, and - is standard input.
 type Command =
-  | report(files: Files, Listing)   // list the pairs, the circles and the moves
-  | pairs(files: Files, Listing)    // list the pairs on which the old and the new order differ
-  | circles(files: Files, Listing)  // list the triples that the old code orders in a circle
-  | moves(files: Files)             // list the fewest items to move in each list
-  | steps(files: Files)             // list those moves as steps to make one at a time
-  | sort(file: cli.FileOrDash)      // print a list in the new order
+  | report(files: Files, Listing)       // list the pairs, the circles and the moves
+  | pairs(files: Files, Listing)        // list the pairs on which the old and the new order differ
+  | circles(files: Files, Listing)      // list the triples that the old code orders in a circle
+  | moves(files: Files)                 // list the fewest items to move in each list
+  | steps(files: Files, plans.Options)  // list those moves as steps to make one at a time
+  | sort(file: cli.FileOrDash)          // print a list in the new order
 
 type Files = List<cli.FileOrDash>
   where it.size > 0 and it.count(file => file.file() is none) <= 1,
@@ -86,12 +86,12 @@ fn print_report(files: Files, sections: [Section], limit: Size?) {
   })
 }
 
-fn print_plans(files: Files) {
+fn print_plans(files: Files, options: plans.Options) {
   saved = read_lists(files)
   io.with_stdout(add => {
     for at, names in saved {
       add(heading(files[at]))
-      plans.write_plan(names, add)
+      plans.write_plan(names, options, add)
     }
   })
 }
@@ -102,7 +102,7 @@ fn run(command: Command) {
     :pairs(files, listing) => print_report(files, [:pairs], listing.show)
     :circles(files, listing) => print_report(files, [:circles], listing.show)
     :moves(files) => print_report(files, [:moves], none)
-    :steps(files) => print_plans(files)
+    :steps(files, options) => print_plans(files, options)
     :sort(file) => print_sorted(file)
   }
 }

@@ -422,6 +422,7 @@ test "every command prints what the models say" (spellings: ShortList, limit: Sm
 const mix: Str = "track 10\ntrack 2\ntrack 3\ntrack 1\n"
 const late_tracks: Str = "track 10\ntrack 11\ntrack 1\ntrack 2\ntrack 3\n"
 const repeats: Str = "b\nsay \"hi\", after \"b\"\na\nb\n\nb\nc\n"
+const scans: Str = "s 1\ns 20\ns 6\ns 21\ns 23\ns 22\ns 2\ns 3\ns 4\ns 5\ns 7\ns 8\n"
 
 test "steps prints a plan for each list" with scenarios {
   expected = """
@@ -459,6 +460,26 @@ test "steps quotes its names, and tells repeated ones apart by their lines" with
     """
   with_tool(() => {
     expect run_command("steps -", input: repeats) == CommandResult { stdout: expected }
+  })
+}
+
+test "--blocks takes along the items that are neighbors by then, and stay so" with scenarios {
+  expected = """
+    list "tracks"
+      step 1: move "track 10" and the next 1 from line 1 to line 4, after "track 3"
+      steps: 1, items to move: 2 of 5
+    list "scans"
+      step 1: move "s 6" from line 3 to line 10, after "s 5"
+      step 2: move "s 20" and the next 1 from line 2 to line 11, after "s 8"
+      step 3: move "s 22" from line 3 to line 12, after "s 21"
+      step 4: move "s 23" from line 2 to line 12, after "s 22"
+      steps: 4, items to move: 5 of 12
+
+    """
+  with_tool(() => {
+    scenarios.write_file("tracks", late_tracks)
+    scenarios.write_file("scans", scans)
+    expect run_command("steps tracks scans --blocks") == CommandResult { stdout: expected }
   })
 }
 

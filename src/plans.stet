@@ -1,4 +1,5 @@
 // Words a plan's steps, by making them on the list one after another.
+import cli
 import ./order { Name }
 import ./quoting { quoted }
 import ./rope { Rope }
@@ -6,6 +7,12 @@ import ./steps { Step }
 
 // What a plan says of a step. The names are in quotes, and `above` is none at the top.
 data Wording { step: Step, item: Text, above: Text? }
+
+pub data Options {
+  blocks: Bool,  // move neighbors together where they can be dragged as one
+}
+
+pub Options is cli.Cli
 
 data Totals { steps: Int, moved: Int, size: Int }
 
@@ -33,14 +40,16 @@ fn Wording.ending(self) -> Text {
 }
 
 fn Wording.line(self, number: Int) -> Text {
+  others = if @step.count > 1 { " and the next {@step.count - 1}" } else { "" }
   lines = "from line {@step.from + 1} to line {@step.to + 1}"
-  "  step {number}: move {@item} {lines}, {@ending()}"
+  "  step {number}: move {@item}{others} {lines}, {@ending()}"
 }
 
 fn Totals.line(self) -> Text { "  steps: {@steps}, items to move: {@moved} of {@size}" }
 
-pub fn write_plan<E>(names: [Name], add: fn([u8]) fails E) {
-  plan = steps.single_steps(names)
+pub fn write_plan<E>(names: [Name], options: Options, add: fn([u8]) fails E) {
+  singles = steps.single_steps(names)
+  plan = if options.blocks { steps.in_blocks(singles) } else { singles }
   var list = rope.from_list(names)
   for at, step in plan {
     add("{wording(list, step).line(at + 1)}\n")

@@ -30,3 +30,31 @@ fn one_at_a_time(size: Size, plan: [Move]) -> List<Step> {
 
   steps
 }
+
+// Joins each run of steps whose items can be dragged together.
+pub fn in_blocks(singles: [Step]) -> List<Step> {
+  var blocks = List<Step>()
+  for next in singles {
+    if blocks.last() is some(block) and taken_along(block, next) is some(both) {
+      blocks[blocks.size - 1] = both
+    } else {
+      blocks.push(next)
+    }
+  }
+
+  blocks
+}
+
+// One step that does the work of both, if the items of `next` stand directly below the block's
+// before it moves, and land directly below them too.
+fn taken_along(block: Step, next: Step) -> Step? {
+  // A block that goes down passes those items. They take its place, and it rises as they leave.
+  (from, to) = if block.to > block.from {
+    (Int(block.from), block.to - next.count)
+  } else {
+    (block.from + block.count, Int(block.to))
+  }
+
+  if next.from != from or next.to != to + block.count { return none }
+  Step { from: block.from, count: block.count + next.count, to }
+}

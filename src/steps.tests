@@ -17,10 +17,13 @@ fn after(numbers: [Int], steps: [Step]) -> List<Int> {
 
 fn expect_right_steps(numbers: [Int]) {
   names = items(numbers)
-  steps = single_steps(names)
-  expect steps == steps_model.steps_for(names.size, moves.fewest_moves(names))
-  expect after(numbers, steps) == numbers.sorted()
-  expect steps.all(step => step.from != step.to)
+  singles = single_steps(names)
+  for has_blocks in [false, true] {
+    steps = if has_blocks { in_blocks(singles) } else { singles }
+    expect steps == steps_model.steps_for(names.size, moves.fewest_moves(names), has_blocks)
+    expect after(numbers, steps) == numbers.sorted()
+    expect steps.all(step => step.from != step.to)
+  }
 }
 
 test "a step's positions are those of the list as it then is" {
@@ -36,4 +39,10 @@ test "every list of five items gets the model's steps" {
 
 test "any list gets the model's steps" (numbers: List<Number>) {
   expect_right_steps(numbers.map(number => Int(number)))
+}
+
+type RunSize = Int where 1 <= it <= 4
+
+test "and so does a list that's made of ascending runs" (runs: List<(Number, RunSize)>) {
+  expect_right_steps(runs.flat_map(((first, size)) => List.filled_by(size, at => 2 * first + at)))
 }
