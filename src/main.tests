@@ -483,6 +483,27 @@ test "--blocks takes along the items that are neighbors by then, and stay so" wi
   })
 }
 
+test "--undo gives the way back, and says where each item is put back" with scenarios {
+  expected = """
+    list "mix"
+      step 1: move "track 10" from line 4 to line 2, after "track 1"
+      step 2: move "track 1" from line 1 to line 4, after "track 3"
+      steps: 2, items to move: 2 of 4
+    list "scans"
+      step 1: move "s 23" from line 12 to line 2, after "s 1"
+      step 2: move "s 22" from line 12 to line 3, after "s 23"
+      step 3: move "s 20" and the next 1 from line 11 to line 2, after "s 1"
+      step 4: move "s 6" from line 10 to line 3, after "s 20"
+      steps: 4, items to move: 5 of 12
+
+    """
+  with_tool(() => {
+    scenarios.write_file("mix", mix)
+    scenarios.write_file("scans", scans)
+    expect run_command("steps --undo --blocks mix scans") == CommandResult { stdout: expected }
+  })
+}
+
 test "steps prints nothing if any list can't be read" with scenarios {
   with_tool(() => {
     run = run_command(each("steps scans x", "steps scans zero", "steps", "steps - -"))

@@ -10,6 +10,7 @@ data Wording { step: Step, item: Text, above: Text? }
 
 pub data Options {
   blocks: Bool,  // move neighbors together where they can be dragged as one
+  undo: Bool,    // list the way back from the new order
 }
 
 pub Options is cli.Cli
@@ -47,10 +48,20 @@ fn Wording.line(self, number: Int) -> Text {
 
 fn Totals.line(self) -> Text { "  steps: {@steps}, items to move: {@moved} of {@size}" }
 
-pub fn write_plan<E>(names: [Name], options: Options, add: fn([u8]) fails E) {
+fn chosen_steps(names: [Name], options: Options) -> List<Step> {
   singles = steps.single_steps(names)
-  plan = if options.blocks { steps.in_blocks(singles) } else { singles }
-  var list = rope.from_list(names)
+  forward = if options.blocks { steps.in_blocks(singles) } else { singles }
+  if options.undo { steps.undone(forward) } else { forward }
+}
+
+pub fn write_plan<E>(names: [Name], options: Options, add: fn([u8]) fails E) {
+  plan = chosen_steps(names, options)
+  var list = if options.undo {
+    rope.from_list(order.in_new_order(names))
+  } else {
+    rope.from_list(names)
+  }
+
   for at, step in plan {
     add("{wording(list, step).line(at + 1)}\n")
     make(edit list, step)

@@ -58,3 +58,8 @@ fn taken_along(block: Step, next: Step) -> Step? {
   if next.from != from or next.to != to + block.count { return none }
   Step { from: block.from, count: block.count + next.count, to }
 }
+
+// The way back from where `plan` ends.
+pub fn undone(plan: [Step]) -> List<Step> {
+  plan.reversed().map(step => Step { from: step.to, count: step.count, to: step.from })
+}
