@@ -1,12 +1,10 @@
 // Words a plan's steps, by making them on the list one after another.
 import cli
 import ./order { Name }
+import ./plan_lines { Totals, Wording }
 import ./quoting { quoted }
 import ./rope { Rope }
 import ./steps { Step }
-
-// What a plan says of a step. The names are in quotes, and `above` is none at the top.
-data Wording { step: Step, item: Text, above: Text? }
 
 pub data Options {
   blocks: Bool,  // move neighbors together where they can be dragged as one
@@ -14,8 +12,6 @@ pub data Options {
 }
 
 pub Options is cli.Cli
-
-data Totals { steps: Int, moved: Int, size: Int }
 
 // `list` is as it stands just before the step.
 fn wording(list: Rope<Name>, step: Step) -> Wording {
@@ -35,18 +31,6 @@ fn make(edit list: Rope<Name>, step: Step) {
 fn totals(plan: [Step], size: Int) -> Totals {
   Totals { steps: plan.size, moved: plan.sum(step => Int(step.count)), size }
 }
-
-fn Wording.ending(self) -> Text {
-  if @above is some(name) { "after {name}" } else { "at the top" }
-}
-
-fn Wording.line(self, number: Int) -> Text {
-  others = if @step.count > 1 { " and the next {@step.count - 1}" } else { "" }
-  lines = "from line {@step.from + 1} to line {@step.to + 1}"
-  "  step {number}: move {@item}{others} {lines}, {@ending()}"
-}
-
-fn Totals.line(self) -> Text { "  steps: {@steps}, items to move: {@moved} of {@size}" }
 
 fn chosen_steps(names: [Name], options: Options) -> List<Step> {
   singles = steps.single_steps(names)

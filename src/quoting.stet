@@ -32,6 +32,22 @@ pub fn quoted(name: [u8]) -> Text {
   text + "\""
 }
 
+// The size of the name in quotes that `text` starts with, if it has only the escapes above.
+pub fn quoted_size(text: [u8]) -> Int? {
+  var rest = try text.strip_prefix("\"")
+  loop {
+    size = match rest {
+      ['"', ..] => return text.size - rest.size + 1
+      ['\\', 'x', '0'..='9' | 'a'..='f', '0'..='9' | 'a'..='f', ..] => 4
+      ['\\', 't' | 'n' | 'r' | '\\' | '"', ..] => 2
+      [] | ['\\', ..] => return none
+      else => 1
+    }
+
+    rest = rest[size..]
+  }
+}
+
 spec fn spells(text: [u8], name: [u8]) -> Bool {
   text.size >= 2
     and text[0] == '"'
