@@ -12,18 +12,23 @@ pub fn read_names(take input: io.Reader, ranking: Ranking) -> List<Name> {
   }
 
   contents = input.read_all()
-  var lines = contents.split('\n').list()
-
-  // What follows the last LF is an item only if there's a name in it.
-  if lines.last() is some(rest) and name_on(rest).is_empty() { lines.truncate(lines.size - 1) }
-
   var names = List<Name>()
-  for at, line in lines {
-    bytes = CName.of(copy name_on(line)) else fail ZeroByte { line_number: at + 1 }
+  for at, line in lines_in(contents) {
+    bytes = CName.of(copy line) else fail ZeroByte { line_number: at + 1 }
     names.push(Name(bytes, ranking))
   }
 
   names
+}
+
+// The lines of a list or a plan, without their endings and byte-order marks.
+pub fn lines_in(contents: [u8]) -> List<[u8]> {
+  var lines = contents.split('\n').map(line => name_on(line))
+
+  // What follows the last LF is an item only if there's a name in it.
+  if lines.last() is some(rest) and rest.is_empty() { lines.truncate(lines.size - 1) }
+
+  lines
 }
 
 const byte_order_mark: Str = "\u{feff}"

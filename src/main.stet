@@ -5,8 +5,10 @@ import system
 import ./legacy { Legacy }
 import ./lists
 import ./order { Name }
+import ./plan_lines { Line }
 import ./plans
 import ./quoting { quoted }
+import ./replay
 import ./report
 
 // Sorts item 2 before item 10. A FILE has one name on each line, and - is standard input.
@@ -16,6 +18,7 @@ type Command =
   | circles(files: Files, Listing)      // list the triples that the old code orders in a circle
   | moves(files: Files)                 // list the fewest items to move in each list
   | steps(files: Files, plans.Options)  // list those moves as steps to make one at a time
+  | replay(Replay)                      // make a plan's steps on a list, and print the result
   | sort(file: cli.FileOrDash)          // print a list in the new order
 
 type Files = List<cli.FileOrDash>
@@ -26,7 +29,11 @@ data Listing {
   show: Size?,  // list only the first N pairs and circles, and count the rest
 }
 
+data Replay { plan: cli.FileOrDash, file: cli.FileOrDash }
+  where plan.file() is not none or file.file() is not none, "only one of PLAN and FILE can be -"
+
 Command is cli.Cli
+Replay is cli.Cli { plan as "PLAN", file as "FILE" }
 Listing is cli.Cli { show as "--show N" }
 
 type Section = pairs | circles | moves
@@ -96,6 +103,22 @@ fn print_plans(files: Files, options: plans.Options) {
   })
 }
 
+fn read_plan(file: cli.FileOrDash) -> List<Line> {
+  contents = io.reader_or_stdin(file.path()).read_all() catch e { fail BadInput { message: "{e}" } }
+  lists.lines_in(contents).map(line => plan_lines.parse(line))
+}
+
+fn print_replayed(plan: cli.FileOrDash, file: cli.FileOrDash) {
+  lines = read_plan(plan)
+  saved = read_list(file)
+  names = replay.replayed(lines, saved) catch e {
+    problem = system.unquoted_line(e.problem.message())
+    fail BadInput { message: "{plan}: line {e.line_number}: {problem}" }
+  }
+
+  print_names(names)
+}
+
 fn run(command: Command) {
   match command {
     :report(files, listing) => print_report(files, Section.all, listing.show)
@@ -103,6 +126,7 @@ fn run(command: Command) {
     :circles(files, listing) => print_report(files, [:circles], listing.show)
     :moves(files) => print_report(files, [:moves], none)
     :steps(files, options) => print_plans(files, options)
+    :replay(files) => print_replayed(files.plan, files.file)
     :sort(file) => print_sorted(file)
   }
 }

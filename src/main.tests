@@ -511,6 +511,145 @@ test "steps prints nothing if any list can't be read" with scenarios {
   })
 }
 
+const mix_plan: [Str] = [
+  `list "mix"`,
+  `  step 1: move "track 1" from line 4 to line 1, at the top`,
+  `  step 2: move "track 10" from line 2 to line 4, after "track 3"`,
+  "  steps: 2, items to move: 2 of 4",
+]
+
+fn as_file(lines: [Str]) -> Text { lines.map(line => "{line}\n").join("") }
+
+fn run_replay(plan: Str, list: Str) -> CommandResult {
+  scenarios.write_file("plan", plan)
+  run_command("replay plan -", input: list)
+}
+
+fn refusal(message: Str) -> CommandResult {
+  CommandResult { exit_code: 2, stderr: "twoten: plan: {message}\n" }
+}
+
+test "replay makes steps that go anywhere, and reads their lines as a list's" with scenarios {
+  plan: [Str] = [
+    `list "last week"`,
+    `  step 1: move "say \"hi\", after \"b\"" and the next 1 from line 2 to line 6, after "c"`,
+    `  step 2: move "a" from line 7 to line 1, at the top`,
+    `  step 3: move "c" from line 6 to line 5, after ""`,
+    "  steps: 3, items to move: 4 of 7",
+  ]
+  (between, last) = each(("\r\n", "\r\n"), ("\n", ""), ("\r\r\n\u{feff}", "\n\u{feff}"))
+  with_tool(() => {
+    expect run_replay(plan.join(between) + last, repeats)
+      == CommandResult { stdout: "a\nb\nb\n\nc\nb\nsay \"hi\", after \"b\"\n" }
+  })
+}
+
+test "a plan that's cut short shows the list halfway" with scenarios {
+  plan = """
+    list "scans"
+      step 1: move "s 6" from line 3 to line 10, after "s 5"
+      step 2: move "s 20" and the next 1 from line 2 to line 11, after "s 8"
+
+    """
+  halfway = "s 1\ns 23\ns 22\ns 2\ns 3\ns 4\ns 5\ns 6\ns 7\ns 8\ns 20\ns 21\n"
+  with_tool(() => {
+    scenarios.write_file("scans", scans)
+    expect run_command("replay - scans", input: plan) == CommandResult { stdout: halfway }
+    expect run_replay(`list ""`, scans) == CommandResult { stdout: scans }
+  })
+}
+
+test "a step may leave its items where they are" with scenarios {
+  plan = """
+    list "-"
+      step 1: move "b" from line 2 to line 2, after "a"
+      step 2: move "a" and the next 1 from line 1 to line 1, at the top
+      steps: 2, items to move: 3 of 2
+    """
+  with_tool(() => expect run_replay(plan, "a\nb\n") == CommandResult { stdout: "a\nb\n" })
+}
+
+test "last week's plan is refused if today's list differs" with scenarios {
+  (today, message) = each(
+    (
+      "track 10\ntrack 2\ntrack 03\ntrack 1\n",
+      `line 3: the step has the wrong ending: its item would be after "track 03"`,
+    ),
+    (
+      "track 10\ntrack 2\ntrack 3\ntrack 1\ntrack 4\n",
+      "line 4: the totals should read steps: 2, items to move: 2 of 5",
+    ),
+    (
+      "track 10\ntrack 2\ntrack 3\nTrack\x1b1\n",
+      `line 2: the step names the wrong item: the list has "Track\x1b1" there`,
+    ),
+    ("", "line 2: the step goes past the end of the list, which has 0 items"),
+  )
+  with_tool(() => expect run_replay(as_file(mix_plan), today) == refusal(message))
+}
+
+test "replay says what's wrong with the first bad line, even above a zero byte" with scenarios {
+  (kept, line, problem) = each(
+    (0, mix_plan[1], `a plan has to start with list "NAME"`),
+    (1, "", "this isn't a step or the totals, as the steps command writes them"),
+    (1, "\0", "this isn't a step or the totals, as the steps command writes them"),
+    (2, mix_plan[0], "a plan can be for only one list"),
+    (1, mix_plan[2], "this should be step 1"),
+    (2, mix_plan[1], "this should be step 2"),
+    (2, mix_plan[3], "the totals should read steps: 1, items to move: 1 of 4"),
+    (
+      3,
+      "  steps: 2, items to move: 3 of 4",
+      "the totals should read steps: 2, items to move: 2 of 4",
+    ),
+    (4, mix_plan[3], "nothing can follow the totals"),
+    (4, "", "nothing can follow the totals"),
+    (
+      1,
+      `  step 1: move "track 1" and the next 1 from line 4 to line 1, at the top`,
+      "the step goes past the end of the list, which has 4 items",
+    ),
+    (
+      1,
+      `  step 1: move "track 10" and the next 1 from line 1 to line 4, after "track 1"`,
+      "the step goes past the end of the list, which has 4 items",
+    ),
+    (
+      1,
+      `  step 1: move "track \x31" from line 4 to line 1, at the top`,
+      `the step names the wrong item: the list has "track 1" there`,
+    ),
+    (
+      1,
+      `  step 1: move "track 1" from line 4 to line 1, after ""`,
+      "the step has the wrong ending: its item would be at the top",
+    ),
+    (
+      1,
+      `  step 1: move "track 1" from line 4 to line 2, at the top`,
+      `the step has the wrong ending: its item would be after "track 10"`,
+    ),
+  )
+  plan = as_file(mix_plan[..kept]) + "{line}\n\0\n"
+  with_tool(() => expect run_replay(plan, mix) == refusal("line {kept + 1}: {problem}"))
+}
+
+test "an empty plan fails at line 1" with scenarios {
+  with_tool(() => {
+    expect run_replay("", mix) == refusal(`line 1: a plan has to start with list "NAME"`)
+  })
+}
+
+test "replay needs a plan and a list that it can read, and only one can be -" with scenarios {
+  with_tool(() => {
+    scenarios.write_file("plan", `list "-"`)
+    command =
+      each("replay - -", "replay plan", "replay x scans", "replay plan x", "replay plan zero")
+    run = run_command(command, input: `list "-"`)
+    expect run.exit_code == 2 and run.stdout == ""
+  })
+}
+
 test "bad input and bad arguments exit with 2" with scenarios {
   with_tool(() => {
     expect run_command("moves scans x")

@@ -14,7 +14,7 @@ pub data Options {
 pub Options is cli.Cli
 
 // `list` is as it stands just before the step.
-fn wording(list: Rope<Name>, step: Step) -> Wording {
+pub fn wording(list: Rope<Name>, step: Step) -> Wording {
   item = quoted(list.item(step.from).bytes)
   if step.to == 0 { return Wording { step, item, above: none } }
 
@@ -23,7 +23,7 @@ fn wording(list: Rope<Name>, step: Step) -> Wording {
   Wording { step, item, above: quoted(list.item(above).bytes) }
 }
 
-fn make(edit list: Rope<Name>, step: Step) {
+pub fn make(edit list: Rope<Name>, step: Step) {
   run = list.cut(step.from, step.from + step.count)
   list.paste(step.to, run)
 }
