@@ -3,6 +3,8 @@ import random
 import server/scenarios { CommandResult, run_command, start_command }
 import ./report_model
 import ./samples { Fragment, spelled }
+import ./steps { Step }
+import ./steps_model
 
 const files: [(Str, [u8])] = [("scans", "scan 010\nscan 02\nscan 5\n"), ("zero", "a\nb\0c\n")]
 
@@ -647,6 +649,55 @@ test "replay needs a plan and a list that it can read, and only one can be -" wi
       each("replay - -", "replay plan", "replay x scans", "replay plan x", "replay plan zero")
     run = run_command(command, input: `list "-"`)
     expect run.exit_code == 2 and run.stdout == ""
+  })
+}
+
+type Spellings = List<Fragment?> where it.size <= 16
+
+// These are short, so that a list has repeats, empty lines and names that read alike.
+fn short_names(spellings: [Fragment?]) -> List<Text> {
+  spellings.map(fragment => if fragment is some(one) { spelled([one]) } else { "" })
+}
+
+test "steps words the model's steps, and replay follows them there and back" (
+  spellings: Spellings,
+  has_blocks: Bool,
+) with scenarios {
+  names = short_names(spellings)
+  sorted = report_model.sorted(names)
+  saved = names.map(name => "{name}\n").join("")
+  command = if has_blocks { "steps - --blocks" } else { "steps -" }
+  with_tool(() => {
+    moves = steps_model.moves_in(run_command("moves -", input: saved).stdout)
+    forward = steps_model.steps_for(names.size, moves, has_blocks)
+    back = forward.reversed().map(step => Step { from: step.to, count: step.count, to: step.from })
+    plan = steps_model.worded(names, forward).0.join("")
+    undo = steps_model.worded(sorted, back).0.join("")
+    expect run_command(command, input: saved) == CommandResult { stdout: plan }
+    expect run_command("{command} --undo", input: saved) == CommandResult { stdout: undo }
+    expect run_replay(plan, saved) == CommandResult { stdout: sorted_text(saved) }
+    expect run_replay(undo, sorted_text(saved)) == CommandResult { stdout: saved }
+  })
+}
+
+type Drags = List<(u8, u8, u8)> where it.size <= 6
+
+test "replay makes any steps that fit, cut short after any line" (
+  spellings: Spellings,
+  drags: Drags,
+) with scenarios {
+  names = short_names(spellings + [Fragment.letter])
+  made = drags.map(((from, others, to)) => {
+    count = others % names.size + 1
+    Step { from: from % (names.size - count + 1), count, to: to % (names.size - count + 1) }
+  })
+
+  (lines, stages) = steps_model.worded(names, made)
+  with_tool(() => {
+    for kept in 1..=lines.size {
+      expect run_replay(lines[..kept].join(""), stages[0])
+        == CommandResult { stdout: stages[min(kept - 1, made.size)] }
+    }
   })
 }
 

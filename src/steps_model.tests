@@ -37,3 +37,33 @@ pub fn steps_for(size: Int, plan: [Move], has_blocks: Bool) -> List<Step> {
 
   found
 }
+
+// The lines of the plan that makes these steps, and the list before each step and at the end. It
+// takes names that need no escapes.
+pub fn worded(names: [Text], steps: [Step]) -> (List<Text>, List<Text>) {
+  var list = List.filled_by(names.size, at => at), moved = 0
+  var lines: List<Text> = ["list \"-\"\n"], stages: List<Text> = [printed(names, list)]
+  for at, step in steps {
+    item = names[list[step.from]]
+    make(edit list, step)
+    moved += step.count
+    others = if step.count == 1 { "" } else { " and the next {step.count - 1}" }
+    ending = if step.to == 0 { "at the top" } else { "after \"{names[list[step.to - 1]]}\"" }
+    places = "from line {step.from + 1} to line {step.to + 1}"
+    lines.push("  step {at + 1}: move \"{item}\"{others} {places}, {ending}\n")
+    stages.push(printed(names, list))
+  }
+
+  lines.push("  steps: {steps.size}, items to move: {moved} of {names.size}\n")
+  (lines, stages)
+}
+
+fn printed(names: [Text], list: [Int]) -> Text { list.map(at => "{names[at]}\n").join("") }
+
+// The moves in what the moves command printed.
+pub fn moves_in(report: Str) -> List<Move> {
+  report.lines().filter_map(line => {
+    [.., "from", "line", from, "to", "line", to] = line.words().list() else return none
+    Move { from: (try from.to_int()) - 1, to: (try to.to_int()) - 1 }
+  })
+}

@@ -8,6 +8,8 @@ printf 'caf\351 2\ncaf\351 10\n' > expected
 "$PROGRAM" sort latin1 | cmp - expected
 "$PROGRAM" sort - < latin1 | cmp - expected
 
+"$PROGRAM" steps latin1 | "$PROGRAM" replay - latin1 | cmp - expected
+
 code=0
 "$PROGRAM" sort latin1 > /dev/full 2> errors || code=$?
 test "$code" = 3
