@@ -7,14 +7,27 @@ const max_leaf_size = 64
 pub type Rope<T> = leaf(List<T>) | branch(Branch<T>)
 
 pub type Branch<T> { left: Rope<T>, right: Rope<T>, size: Size, height: Size }
+  claim @size == @left.items().size + @right.items().size
+
+// The list that a rope stands for.
+pub spec fn Rope.items(self) -> [T] {
+  match self {
+    :leaf(items) => items
+    :branch(node) => node.left.items() + node.right.items()
+  }
+}
 
 pub fn from_list<T: Copy>(items: [T]) -> Rope<T> {
+  claim identical(result.items(), items)
+
   if items.size <= max_leaf_size { return :leaf(copy items) }
   half = items.size / 2
   branch(from_list(items[..half]), from_list(items[half..]))
 }
 
 pub fn Rope.into_list(take self) -> List<T> {
+  claim identical(result, (old self).items())
+
   match take self {
     :leaf(items) => items
     :branch(node) => {
@@ -27,6 +40,8 @@ pub fn Rope.into_list(take self) -> List<T> {
 }
 
 pub fn Rope.length(self) -> Size {
+  claim result == @items().size
+
   match self {
     :leaf(items) => items.size
     :branch(node) => node.size
@@ -42,6 +57,7 @@ fn Rope.height(self) -> Size {
 
 pub fn Rope.item(self, at: Int) -> read T {
   require 0 <= at < @length()
+  claim identical(result, @items()[at])
 
   match self {
     :leaf(items) => items[at]
@@ -55,6 +71,8 @@ pub fn Rope.item(self, at: Int) -> read T {
 // Removes and returns the items from `start` up to `end`.
 pub fn Rope.cut(edit self, start: Int, end: Int) -> Rope<T> {
   require 0 <= start <= end <= @length()
+  claim identical(result.items(), (old self).items()[start..end])
+  claim identical(@items(), (old self).items()[..start] + (old self).items()[end..])
 
   if start == end { return :leaf([]) }
   whole = replace(edit self, :leaf([]))
@@ -83,6 +101,7 @@ pub fn Rope.cut(edit self, start: Int, end: Int) -> Rope<T> {
 // Inserts `run`, so that its first item is at `at`.
 pub fn Rope.paste(edit self, at: Int, take run: Rope<T>) {
   require 0 <= at <= @length()
+  claim identical(@items(), (old self).items()[..at] + (old run).items() + (old self).items()[at..])
 
   match take replace(edit self, :leaf([])) {
     :leaf(items) => {
@@ -100,6 +119,8 @@ pub fn Rope.paste(edit self, at: Int, take run: Rope<T>) {
 }
 
 fn joined<T>(take left: Rope<T>, take right: Rope<T>) -> Rope<T> {
+  claim identical(result.items(), (old left).items() + (old right).items())
+
   if left.length() == 0 { return right }
   if right.length() == 0 { return left }
 
@@ -120,6 +141,8 @@ fn joined<T>(take left: Rope<T>, take right: Rope<T>) -> Rope<T> {
 
 // Joins two trees whose heights differ by at most two.
 fn balanced<T>(take left: Rope<T>, take right: Rope<T>) -> Rope<T> {
+  claim identical(result.items(), (old left).items() + (old right).items())
+
   if left.height() > right.height() + 1 {
     (outer, inner) = left.halves()
     if outer.height() >= inner.height() { return branch(outer, branch(inner, right)) }
@@ -136,12 +159,16 @@ fn balanced<T>(take left: Rope<T>, take right: Rope<T>) -> Rope<T> {
 }
 
 fn branch<T>(take left: Rope<T>, take right: Rope<T>) -> Rope<T> {
+  claim identical(result.items(), (old left).items() + (old right).items())
+
   size = left.length() + right.length()
   height = max(left.height(), right.height()) + 1
   :branch(Branch { left, right, size, height })
 }
 
 fn Rope.halves(take self) -> (Rope<T>, Rope<T>) {
+  claim identical(result.0.items() + result.1.items(), (old self).items())
+
   :branch(node) = take self else panic("a tree that's taller than another is a branch")
   (take node.left, take node.right)
 }
