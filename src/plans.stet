@@ -2,9 +2,9 @@
 import cli
 import ./order { Name }
 import ./plan_lines { Totals, Wording }
-import ./quoting { quoted }
+import ./quoting { quoted, spells }
 import ./rope { Rope }
-import ./steps { Step }
+import ./steps { Step, after_step }
 
 pub data Options {
   blocks: Bool,  // move neighbors together where they can be dragged as one
@@ -13,8 +13,23 @@ pub data Options {
 
 pub Options is cli.Cli
 
+// Whether the step is within `list`, and names its first item and the one that's then above it.
+pub spec fn is_true_of(said: Wording, list: [Name]) -> Bool {
+  step = said.step
+  step.is_within(list.size)
+    and spells(said.item.bytes, list[step.from].bytes)
+    and if said.above is some(name) {
+      step.to > 0 and spells(name.bytes, after_step(list, step)[step.to - 1].bytes)
+    } else {
+      step.to == 0
+    }
+}
+
 // `list` is as it stands just before the step.
 pub fn wording(list: Rope<Name>, step: Step) -> Wording {
+  claim result.step == step
+  claim if step.is_within(list.items().size) { is_true_of(result, list.items()) }
+
   item = quoted(list.item(step.from).bytes)
   if step.to == 0 { return Wording { step, item, above: none } }
 
@@ -24,6 +39,10 @@ pub fn wording(list: Rope<Name>, step: Step) -> Wording {
 }
 
 pub fn make(edit list: Rope<Name>, step: Step) {
+  claim if step.is_within((old list).items().size) {
+    list.items() == after_step((old list).items(), step)
+  }
+
   run = list.cut(step.from, step.from + step.count)
   list.paste(step.to, run)
 }

@@ -48,7 +48,7 @@ pub fn quoted_size(text: [u8]) -> Int? {
   }
 }
 
-spec fn spells(text: [u8], name: [u8]) -> Bool {
+pub spec fn spells(text: [u8], name: [u8]) -> Bool {
   text.size >= 2
     and text[0] == '"'
     and text[text.size - 1] == '"'

@@ -3,6 +3,7 @@ import ./order { Name }
 import ./plan_lines { Line, Totals, Wording }
 import ./plans
 import ./rope { Rope }
+import ./steps
 
 pub data BadLine { line_number: Int, problem: Problem }
 
@@ -34,11 +35,48 @@ pub fn Problem.message(self) -> Text {
   }
 }
 
+// The list once the steps on these lines have been made.
+spec fn after_lines(names: [Name], lines: [Line]) -> [Name] {
+  line = lines.last() else return names
+  before = after_lines(names, lines[..lines.size - 1])
+  if line is :step(_, said) { steps.after_step(before, said.step) } else { before }
+}
+
+spec fn moved_by(lines: [Line]) -> Int {
+  lines.sum(line => if line is :step(_, said) { Int(said.step.count) } else { 0 })
+}
+
+// Whether `line` is in its place after the lines `above`, and is true of the list as they leave it.
+spec fn fits(line: Line, above: [Line], names: [Name]) -> Bool {
+  previous = above.last() else return line is :heading
+  previous is not :totals(_) and match line {
+    :heading | :out_of_form => false
+    :step(number, said) =>
+      number == above.size and plans.is_true_of(said, after_lines(names, above))
+    :totals(said) =>
+      said.steps == above.size - 1 and said.moved == moved_by(above) and said.size == names.size
+  }
+}
+
 pub fn replayed(plan: [Line], names: [Name]) -> List<Name> {
+  // No name is lost, added or altered.
+  claim if succeeds { is_permutation(result, names) }
+
+  // Every line fits, and the result is what the steps make of the list.
+  claim if succeeds {
+    every at in 0..plan.size { fits(plan[at], plan[..at], names) }
+  }
+
+  claim if succeeds { result == after_lines(names, plan) }
+
   if plan is not [:heading, ..] { fail BadLine { line_number: 1, problem: :no_heading } }
 
   var list = rope.from_list(names), moved = 0
   for at in 1..plan.size {
+    invariant list.items() == after_lines(names, plan[..at]) and moved == moved_by(plan[..at])
+    invariant is_permutation(list.items(), names)
+    invariant every done in 0..at { fits(plan[done], plan[..done], names) }
+
     totals = Totals { steps: at - 1, moved, size: names.size }
     found: Problem? = if plan[at - 1] is :totals(_) {
       :after_totals
@@ -49,6 +87,7 @@ pub fn replayed(plan: [Line], names: [Name]) -> List<Name> {
     if found is some(problem) { fail BadLine { line_number: at + 1, problem } }
 
     if plan[at] is :step(_, said) {
+      proof steps.a_step_loses_nothing(list.items(), said.step)
       plans.make(edit list, said.step)
       moved += said.step.count
     }
@@ -69,6 +108,8 @@ fn line_problem(line: Line, list: Rope<Name>, totals: Totals) -> Problem? {
 }
 
 fn step_problem(said: Wording, list: Rope<Name>) -> Problem? {
+  claim if result is none { plans.is_true_of(said, list.items()) }
+
   step = said.step
   if step.count == 0 or max(step.from, step.to) + step.count > list.length() {
     return :outside_list(list.length())

@@ -7,6 +7,23 @@ import ./order { Name }
 // `to` just after it.
 pub data Step { from: Size, count: Size = 1, to: Size }
 
+// Whether all of the step's items are within a list of `size` items, before and after it.
+pub spec fn Step.is_within(self, size: Int) -> Bool {
+  @count >= 1 and @from + @count <= size and @to + @count <= size
+}
+
+pub spec fn after_step<T: Exact>(list: [T], step: Step) -> [T] {
+  claim result.size == list.size
+
+  if not step.is_within(list.size) { return list }
+  others = list[..step.from] + list[step.from + step.count..]
+  others[..step.to] + list[step.from..step.from + step.count] + others[step.to..]
+}
+
+pub proof fn a_step_loses_nothing(list: [Name], step: Step) {
+  claim is_permutation(after_step(list, step), list)
+}
+
 // A step for each of the fewest moves, in the same order.
 pub fn single_steps(names: [Name]) -> List<Step> {
   one_at_a_time(names.size, moves.fewest_moves(names))
