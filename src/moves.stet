@@ -9,22 +9,22 @@ import ./order { Name }
 pub data Move { from: Size, to: Size }
 
 // The old position of each item, once the moves have been made on a list of `size` items.
-spec fn after_moves(size: Int, moves: [Move]) -> [Int] {
+pub spec fn after_moves(size: Int, moves: [Move]) -> [Int] {
   with_inserted(untouched(size, moves), moves)
 }
 
-spec fn untouched(size: Int, moves: [Move]) -> [Int] {
+pub spec fn untouched(size: Int, moves: [Move]) -> [Int] {
   range_list(0, size).filter(at => not moves.any(move => move.from == at))
 }
 
 // An item whose `to` is past the end is lost, so no claim below can hold of such a move.
-spec fn with_inserted(list: [Int], moves: [Move]) -> [Int] {
+pub spec fn with_inserted(list: [Int], moves: [Move]) -> [Int] {
   move = moves.last() else return list
   before = with_inserted(list, moves[..moves.size - 1])
   if move.to <= before.size { before[..move.to] + [move.from] + before[move.to..] } else { before }
 }
 
-spec fn are_positions(positions: [Int], size: Int) -> Bool {
+pub spec fn are_positions(positions: [Int], size: Int) -> Bool {
   every i in 0..positions.size { 0 <= positions[i] < size }
 }
 
@@ -40,11 +40,25 @@ spec fn is_in_order(names: [Name], positions: [Int]) -> Bool {
 }
 
 // Whether some way of sorting the list could leave all of these items untouched.
-spec fn can_stay(names: [Name], positions: [Int]) -> Bool {
+pub spec fn can_stay(names: [Name], positions: [Int]) -> Bool {
   is_ascending(positions) and is_in_order(names, positions)
 }
 
+// Each move takes a different item, and lands below those before it and within the list.
+pub spec fn are_top_down(moves: [Move], size: Int) -> Bool {
+  (every j in 0..moves.size {
+    moves[j].from < size and j <= moves[j].to <= untouched(size, moves).size + j
+  })
+    and every j in 0..moves.size {
+      every i in 0..j {
+        moves[i].from != moves[j].from and moves[i].to - i <= moves[j].to - j
+      }
+    }
+}
+
 pub fn fewest_moves(names: [Name]) -> List<Move> {
+  claim are_top_down(result, names.size)
+
   // The moves lose and repeat no item, and give the new order.
   claim is_permutation(after_moves(names.size, result), range_list(0, names.size))
   claim are_positions(after_moves(names.size, result), names.size)
@@ -60,6 +74,7 @@ pub fn fewest_moves(names: [Name]) -> List<Move> {
   moving.sort_with((a, b) => names[a] < names[b])
   moves = insertions(names, staying, moving)
   proof the_rest_are_untouched(names.size, staying, moves)
+  proof no_item_moves_twice(names.size, staying, moves)
   proof nothing_is_lost(staying, moves)
   proof only_one_order(names, after_moves(names.size, moves), order.in_new_order(names))
   moves
@@ -78,11 +93,22 @@ pub proof fn no_moves_are_fewer(names: [Name], others: [Move]) {
 
 // The positions of the items that `moves` leave alone.
 pub fn staying_positions(size: Size, moves: [Move]) -> List<Int> {
+  claim result == untouched(size, moves)
+
   var is_moving = List.filled(size, false)
-  for move in moves { is_moving[move.from] = true }
+  for done, move in moves {
+    invariant is_moving.size == size
+    invariant every at in 0..size {
+      is_moving[at] == any i in 0..done { moves[i].from == at }
+    }
+
+    is_moving[move.from] = true
+  }
 
   var staying = List<Int>()
   for at in 0..size {
+    invariant staying == untouched(at, moves)
+
     if not is_moving[at] { staying.push(at) }
   }
 
@@ -94,7 +120,11 @@ pub fn staying_positions(size: Size, moves: [Move]) -> List<Int> {
 fn insertions(names: [Name], staying: [Int], moving: [Int]) -> List<Move> {
   proved require is_in_order(names, staying), is_in_order(names, moving)
   claim result.map(move => Int(move.from)) == moving
-  claim every i in 0..result.size { result[i].to <= staying.size + i }
+  claim every i in 0..result.size { i <= result[i].to <= staying.size + i }
+  claim every j in 0..result.size {
+    every i in 0..j { result[i].to - i <= result[j].to - j }
+  }
+
   claim is_in_order(names, with_inserted(staying, result))
 
   var moves = List<Move>(), passed = 0
@@ -103,6 +133,7 @@ fn insertions(names: [Name], staying: [Int], moving: [Int]) -> List<Move> {
     invariant is_merged_until(names, with_inserted(staying, moves), at, staying, passed)
     invariant at == moving.size
       or may_follow(names, with_inserted(staying, moves), at + passed, moving[at])
+    invariant every i in 0..moves.size { i <= moves[i].to <= passed + i }
 
     spec list = with_inserted(staying, moves)
     while passed < staying.size and names[staying[passed]] <= names[from] { passed += 1 }

@@ -188,3 +188,15 @@ proof fn each_move_touches_one(size: Int, moves: [Move]) {
     }
   }
 }
+
+proof fn no_item_moves_twice(size: Int, staying: [Int], moves: [Move]) {
+  require is_permutation(staying + moves.map(move => Int(move.from)), range_list(0, size))
+
+  claim every j in 0..moves.size {
+    every i in 0..j { moves[i].from != moves[j].from }
+  }
+
+  all = staying + moves.map(move => Int(move.from))
+  permutation_distinct(all, range_list(0, size), at => at)
+  prove every i in 0..moves.size { all[staying.size + i] == moves[i].from }
+}

@@ -1,10 +1,11 @@
 // Words a plan's steps, by making them on the list one after another.
 import cli
+import ./moves
 import ./order { Name }
 import ./plan_lines { Totals, Wording }
 import ./quoting { quoted, spells }
 import ./rope { Rope }
-import ./steps { Step, after_step }
+import ./steps { Step, after_step, after_steps }
 
 pub data Options {
   blocks: Bool,  // move neighbors together where they can be dragged as one
@@ -52,6 +53,16 @@ fn totals(plan: [Step], size: Int) -> Totals {
 }
 
 fn chosen_steps(names: [Name], options: Options) -> List<Step> {
+  // Made one at a time, the steps give the new order, and the undo steps give the saved list back.
+  claim steps.are_within(result, names.size)
+  claim if not options.undo { after_steps(names, result) == order.in_new_order(names) }
+  claim if options.undo { after_steps(order.in_new_order(names), result) == names }
+
+  // Every other way has to touch at least as many items.
+  claim every others: List<Int> {
+    if moves.can_stay(names, others) { steps.moved_by(result) <= names.size - others.size }
+  }
+
   singles = steps.single_steps(names)
   forward = if options.blocks { steps.in_blocks(singles) } else { singles }
   if options.undo { steps.undone(forward) } else { forward }

@@ -1,4 +1,6 @@
 // Turns the fewest moves into steps that can be made one at a time.
+part steps_proofs
+
 import ./counts { Counts }
 import ./moves { Move }
 import ./order { Name }
@@ -20,39 +22,95 @@ pub spec fn after_step<T: Exact>(list: [T], step: Step) -> [T] {
   others[..step.to] + list[step.from..step.from + step.count] + others[step.to..]
 }
 
+pub spec fn are_within(steps: [Step], size: Int) -> Bool {
+  every step in steps { step.is_within(size) }
+}
+
+pub spec fn after_steps<T: Exact>(list: [T], steps: [Step]) -> [T] {
+  claim result.size == list.size
+
+  step = steps.last() else return list
+  after_step(after_steps(list, steps[..steps.size - 1]), step)
+}
+
+pub spec fn moved_by(steps: [Step]) -> Int { steps.sum(step => Int(step.count)) }
+
 pub proof fn a_step_loses_nothing(list: [Name], step: Step) {
   claim is_permutation(after_step(list, step), list)
 }
 
 // A step for each of the fewest moves, in the same order.
 pub fn single_steps(names: [Name]) -> List<Step> {
-  one_at_a_time(names.size, moves.fewest_moves(names))
+  claim are_within(result, names.size) and after_steps(names, result) == order.in_new_order(names)
+  claim every step in result { step.count == 1 }
+  claim every others: List<Int> {
+    if moves.can_stay(names, others) { moved_by(result) <= names.size - others.size }
+  }
+
+  steps = one_at_a_time(names.size, moves.fewest_moves(names))
+  proof names_follow_their_positions(names, steps)
+  steps
 }
 
 // The list is kept as groups. Group 0 is the top, and group p + 1 starts as the item at p. A step
 // empties its item's group, and adds the item to the group of the staying item that ends up nearest
 // above it. An item's position is then the size of all that's before it, so only sizes are stored.
 fn one_at_a_time(size: Size, plan: [Move]) -> List<Step> {
+  proved require moves.are_top_down(plan, size)
+  claim are_within(result, size)
+    and after_steps(range_list(0, size), result) == moves.after_moves(size, plan)
+  claim moved_by(result) == plan.size and every step in result { step.count == 1 }
+
   staying = moves.staying_positions(size, plan)
   var sizes = Counts(List.filled_by(size + 1, group => min(group, 1))), steps = List<Step>()
+  spec var groups = first_groups(size), settled = staying_groups(size, plan)
+  proof groups_start_right(size, plan)
   for at, move in plan {
+    invariant are_sizes_of(sizes.values, groups)
+      and are_groups_after(size, plan, at, groups, settled)
+    invariant are_within(steps, size)
+      and after_steps(range_list(0, size), steps) == joined(groups, size + 1)
+    invariant moved_by(steps) == at and every step in steps { step.count == 1 }
+
+    spec emptied = groups.with_item_at(move.from + 1, [])
+    proof a_move_keeps_groups(size, plan, at, groups, settled)
     passed = move.to - at
     target = if passed == 0 { 0 } else { staying[passed - 1] + 1 }
+    prove target == target_of(size, plan, at)
+    proof sizes_add_up(sizes.values, groups, move.from + 1)
     from = sizes.sum_before(move.from + 1)
     sizes.add(move.from + 1, -1)
+    proof sizes_add_up(sizes.values, emptied, target + 1)
     to = sizes.sum_before(target + 1)
     sizes.add(target, 1)
     steps.push(Step { from, to })
+    proof regrouping_is_a_step(groups, move.from + 1, target, Step { from, to })
+    spec groups = with_added(emptied, target, move.from)
+    spec settled = with_added(settled, target, move.from)
   }
 
+  prove groups == settled
   steps
 }
 
 // Joins each run of steps whose items can be dragged together.
 pub fn in_blocks(singles: [Step]) -> List<Step> {
+  proved require every step in singles { step.count == 1 }
+  claim moved_by(result) == moved_by(singles)
+  claim every list: List<Name> { does_as_well(result, singles, list) }
+
   var blocks = List<Step>()
-  for next in singles {
+  for at, next in singles {
+    invariant moved_by(blocks) == moved_by(singles[..at])
+    invariant every list: List<Name> { does_as_well(blocks, singles[..at], list) }
+
     if blocks.last() is some(block) and taken_along(block, next) is some(both) {
+      prove every list: List<Name> {
+        does_as_well(blocks.with_item_at(blocks.size - 1, both), singles[..at + 1], list)
+      } by {
+        a_longer_block_does_as_well(blocks, singles[..at + 1], both, list)
+      }
+
       blocks[blocks.size - 1] = both
     } else {
       blocks.push(next)
@@ -62,21 +120,34 @@ pub fn in_blocks(singles: [Step]) -> List<Step> {
   blocks
 }
 
-// One step that does the work of both, if the items of `next` stand directly below the block's
-// before it moves, and land directly below them too.
+// One step that does the work of both, if the one item of `next` stands directly below the block's
+// before it moves, and lands directly below them too.
 fn taken_along(block: Step, next: Step) -> Step? {
-  // A block that goes down passes those items. They take its place, and it rises as they leave.
+  // A block that goes down passes that item, which takes its place. It rises as the item leaves.
   (from, to) = if block.to > block.from {
-    (Int(block.from), block.to - next.count)
+    (Int(block.from), block.to - 1)
   } else {
     (block.from + block.count, Int(block.to))
   }
 
   if next.from != from or next.to != to + block.count { return none }
-  Step { from: block.from, count: block.count + next.count, to }
+  Step { from: block.from, count: block.count + 1, to }
 }
 
 // The way back from where `plan` ends.
 pub fn undone(plan: [Step]) -> List<Step> {
-  plan.reversed().map(step => Step { from: step.to, count: step.count, to: step.from })
+  claim moved_by(result) == moved_by(plan)
+  claim every list: List<Name> {
+    if are_within(plan, list.size) {
+      are_within(result, list.size) and after_steps(after_steps(list, plan), result) == list
+    }
+  }
+
+  back = plan.reversed().map(step => Step { from: step.to, count: step.count, to: step.from })
+  prove every list: List<Name> { after_steps(after_steps(list, plan), back) == list } by {
+    going_back_retraces(list, plan, back, plan.size)
+  }
+
+  proof going_back_moves_as_many(plan, back, plan.size)
+  back
 }
