@@ -24,21 +24,53 @@ writes tmp/main, and the folder main.foreign, which has to stay beside it.
 | `circles FILE...` | the triples that the old code orders in a circle |
 | `moves FILE...` | the fewest items to move to get from the saved order to the new one |
 | `report FILE...` | all three |
+| `steps FILE... [--blocks] [--undo]` | those moves as a plan of steps to make one at a time |
+| `replay PLAN FILE` | the list once a plan's steps have been made |
 | `sort FILE` | the list in the new order |
 
 A file is one list, with a name on each line, and `-` is standard input. To make the moves, take
 out all the items that they name, and then put each back at its new line, from the top down.
-Making them one at a time doesn't work. A move from line 2 to line 2 is needed too, since other
-items have to pass that one.
+Making them one at a time doesn't work, so use `steps` for that. A move from line 2 to line 2 is
+needed too, since other items have to pass that one.
 
 A long list can have millions of pairs and circles. `--show N` lists just the first N of each, and
 still counts them all. `pairs` and `circles` each ask the C code about every pair, so twice the
 names take at least four times as long, and `report` takes as long as both. For 10,000 short names,
 each takes about ten seconds. If the names share a start of 80 bytes, as paths can, each takes
-over a minute. `sort` and `moves` take two or three seconds for a million.
+over a minute. `sort` and `moves` take two or three seconds for a million, and `steps` and
+`replay` take four to seven.
 
 It exits with 0 whatever it finds, with 2 for bad arguments or input, with 3 if output was lost, and
 with 141 if its output pipe was closed, as by `| head`.
+
+## One step at a time
+
+    $ printf 'track 10\ntrack 2\ntrack 3\ntrack 1\n' > tmp/mix
+    $ tmp/main steps tmp/mix | tee tmp/plan
+    list "tmp/mix"
+      step 1: move "track 1" from line 4 to line 1, at the top
+      step 2: move "track 10" from line 2 to line 4, after "track 3"
+      steps: 2, items to move: 2 of 4
+    $ head -n 2 tmp/plan | tmp/main replay - tmp/mix
+    track 1
+    track 10
+    track 2
+    track 3
+
+`steps` moves the items that `moves` names, in the same order. `from` is the item's line just before
+the step, `to` is its line just after, and `after` names the item that's then directly above it.
+
+- `--blocks` moves neighbors together where they stay neighbors. Three items read
+  `move "a" and the next 2 from line …`, with the first one's lines.
+- `--undo` takes the same saved list, and prints the way back to it from the new order. So its plan
+  is replayed on the sorted list.
+
+`replay` takes a plan for one list: its `list` line, whose name isn't compared with FILE, then steps
+numbered from 1, and then the totals. The plan can be cut short after any line, and its steps may go
+anywhere. Either PLAN or FILE may be `-`. A step fits if its items are within the list before and
+after it, and its names and its ending are exactly what `steps` would print. If a line is out of
+form, is out of place or doesn't fit, `replay` prints no list, says what's wrong with the first such
+line, and exits with 2.
 
 ## The two orders
 
@@ -102,6 +134,14 @@ They start from a list's names. Reading those from a file is only tested.
   the C code ties, or contradicts itself on, are never in a circle together. So `circles: 0` doesn't
   mean that the old code orders a list consistently.
 - **Moves.** They turn the saved list into the new order, and no other way touches fewer items.
+- **Steps.** Made one at a time, with or without `--blocks`, they stay within the list and turn the
+  saved list into the new order, and no other way touches fewer items. The undo steps bring back
+  exactly the saved list. The names that are worked out for a step read back as its first item and
+  the one that's then above it.
+- **Replay.** It loses, adds and alters no name. If it accepts a plan, every line is in its place,
+  every step is within the list and has names that read back as the right items, any totals are
+  right, and the result is what those steps make of the list. This starts from the plan's lines as
+  they were read.
 - **Quoting.** A name can be read back from its quoted text, so no two names share one.
 
 ## What's only tested
@@ -116,6 +156,12 @@ They start from a list's names. Reading those from a file is only tested.
 - The report's code that joins the proved parts and words what they find, including the moves' line
   numbers and the number of all pairs. Each command's whole output is compared with slow models that
   call no C.
+- That `steps` takes the very items that `moves` names, where each lands on the way, how far a block
+  reaches, and that the undo steps are the same ones, last first. So is the loop that prints a plan,
+  with its line numbers and totals. The whole output is compared with a slow model.
+- Reading a plan's text. That `replay` accepts every plan that fits, refuses a name that's escaped
+  another way, and names the first bad line.
+- That the tree which holds a list during its steps stays balanced, which keeps them fast.
 - Which characters get escaped, so that no name hides an invisible character or an accent that's
   written another way. Those that Unicode calls printable but that are drawn blank are listed by
   hand. Letters that just look alike, such as the Latin and the Cyrillic a, aren't escaped, and can
