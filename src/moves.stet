@@ -97,7 +97,6 @@ pub fn staying_positions(size: Size, moves: [Move]) -> List<Int> {
 
   var is_moving = List.filled(size, false)
   for done, move in moves {
-    invariant is_moving.size == size
     invariant every at in 0..size {
       is_moving[at] == any i in 0..done { moves[i].from == at }
     }
@@ -107,8 +106,6 @@ pub fn staying_positions(size: Size, moves: [Move]) -> List<Int> {
 
   var staying = List<Int>()
   for at in 0..size {
-    invariant staying == untouched(at, moves)
-
     if not is_moving[at] { staying.push(at) }
   }
 

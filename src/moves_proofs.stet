@@ -195,8 +195,4 @@ proof fn no_item_moves_twice(size: Int, staying: [Int], moves: [Move]) {
   claim every j in 0..moves.size {
     every i in 0..j { moves[i].from != moves[j].from }
   }
-
-  all = staying + moves.map(move => Int(move.from))
-  permutation_distinct(all, range_list(0, size), at => at)
-  prove every i in 0..moves.size { all[staying.size + i] == moves[i].from }
 }

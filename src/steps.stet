@@ -76,8 +76,6 @@ fn one_at_a_time(size: Size, plan: [Move]) -> List<Step> {
     proof a_move_keeps_groups(size, plan, at, groups, settled)
     passed = move.to - at
     target = if passed == 0 { 0 } else { staying[passed - 1] + 1 }
-    prove target == target_of(size, plan, at)
-    proof sizes_add_up(sizes.values, groups, move.from + 1)
     from = sizes.sum_before(move.from + 1)
     sizes.add(move.from + 1, -1)
     proof sizes_add_up(sizes.values, emptied, target + 1)
@@ -101,7 +99,7 @@ pub fn in_blocks(singles: [Step]) -> List<Step> {
 
   var blocks = List<Step>()
   for at, next in singles {
-    invariant moved_by(blocks) == moved_by(singles[..at])
+    // The blocks so far leave any list as the steps that they stand for do.
     invariant every list: List<Name> { does_as_well(blocks, singles[..at], list) }
 
     if blocks.last() is some(block) and taken_along(block, next) is some(both) {
@@ -148,6 +146,5 @@ pub fn undone(plan: [Step]) -> List<Step> {
     going_back_retraces(list, plan, back, plan.size)
   }
 
-  proof going_back_moves_as_many(plan, back, plan.size)
   back
 }

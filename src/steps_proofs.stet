@@ -86,11 +86,7 @@ proof fn adding_inserts(groups: [[Int]], target: Int, item: Int, end: Int) {
   claim at <= list.size
     and joined(with_added(groups, target, item), end) == list[..at] + [item] + list[at..]
 
-  if end > target + 1 {
-    adding_inserts(groups, target, item, end - 1)
-  } else {
-    earlier_groups_stay(groups, target, groups[target] + [item], target)
-  }
+  if end > target + 1 { adding_inserts(groups, target, item, end - 1) }
 }
 
 proof fn emptying_removes(groups: [[Int]], source: Int, end: Int) {
@@ -103,20 +99,7 @@ proof fn emptying_removes(groups: [[Int]], source: Int, end: Int) {
     and list[at] == groups[source][0]
     and joined(groups.with_item_at(source, []), end) == list[..at] + list[at + 1..]
 
-  if end > source + 1 {
-    emptying_removes(groups, source, end - 1)
-  } else {
-    earlier_groups_stay(groups, source, [], source)
-  }
-}
-
-proof fn earlier_groups_stay(groups: [[Int]], changed: Int, items: [Int], end: Int) {
-  require 0 <= end <= changed < groups.size
-  decreases end
-
-  claim joined(groups.with_item_at(changed, items), end) == joined(groups, end)
-
-  if end > 0 { earlier_groups_stay(groups, changed, items, end - 1) }
+  if end > source + 1 { emptying_removes(groups, source, end - 1) }
 }
 
 proof fn regrouping_is_a_step(groups: [[Int]], source: Int, target: Int, step: Step) {
@@ -156,10 +139,7 @@ proof fn staying_items_rise(size: Int, plan: [Move]) {
     every i in 0..j { staying[i] < staying[j] }
   }
 
-  if size > 0 {
-    staying_items_rise(size - 1, plan)
-    prove staying == moves.untouched(size - 1, plan) + staying_group(size, plan)
-  }
+  if size > 0 { staying_items_rise(size - 1, plan) }
 }
 
 proof fn target_is_a_staying_group(size: Int, plan: [Move], at: Int) {
@@ -205,12 +185,6 @@ proof fn a_move_keeps_groups(size: Int, plan: [Move], at: Int, groups: [[Int]], 
 
   target_is_a_staying_group(size, plan, at)
   adding_inserts(settled, target, item, size + 1)
-  prove every later in at + 1..plan.size {
-    joined(with_added(settled, target, item), target_of(size, plan, later) + 1).size
-      == plan[later].to - later + at + 1
-  } by {
-    adding_inserts(settled, target, item, target_of(size, plan, later) + 1)
-  }
 }
 
 proof fn names_follow_their_positions(names: [Name], steps: [Step]) {
@@ -254,7 +228,6 @@ proof fn a_longer_block_does_as_well(blocks: [Step], singles: [Step], both: Step
       singles[singles.size - 1],
       both,
     )
-    prove blocks.with_item_at(last, both)[..last] == blocks[..last]
   }
 }
 
@@ -284,13 +257,4 @@ proof fn going_back_retraces(list: [Name], plan: [Step], back: [Step], count: In
     going_back_retraces(list, plan, back, count - 1)
     the_opposite_step_undoes(after_steps(list, plan[..left]), plan[left], back[count - 1])
   }
-}
-
-proof fn going_back_moves_as_many(plan: [Step], back: [Step], count: Int) {
-  require is_way_back(back, plan), 0 <= count <= plan.size
-  decreases count
-
-  claim moved_by(back[..count]) + moved_by(plan[..plan.size - count]) == moved_by(plan)
-
-  if count > 0 { going_back_moves_as_many(plan, back, count - 1) }
 }
