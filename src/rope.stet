@@ -124,7 +124,8 @@ fn joined<T>(take left: Rope<T>, take right: Rope<T>) -> Rope<T> {
   if left.length() == 0 { return right }
   if right.length() == 0 { return left }
 
-  if left.length() + right.length() <= max_leaf_size {
+  // Only leaves merge. Flattening a small branch could lower it by more than `balanced` can mend.
+  if left is :leaf(_) and right is :leaf(_) and left.length() + right.length() <= max_leaf_size {
     var items = left.into_list()
     items.append(right.into_list())
     :leaf(items)

@@ -43,6 +43,10 @@ test "and so does a deep one, for runs of any length" {
   expect_what_a_list_does(each(64, 65, 5000), each(1, 70, 5000), 1)
 }
 
+test "a rope stays balanced where a branch has few enough items for a leaf" {
+  expect_what_a_list_does(945, 595, 13)
+}
+
 test "a rope stays balanced when every item in turn goes to the top" {
   var rope = from_list(List.filled_by(5000, at => at))
   for at in 0..5000 {
