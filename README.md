@@ -38,7 +38,7 @@ still counts them all. `pairs` and `circles` each ask the C code about every pai
 names take at least four times as long, and `report` takes as long as both. For 10,000 short names,
 each takes about ten seconds. If the names share a start of 80 bytes, as paths can, each takes
 over a minute. `sort` and `moves` take two or three seconds for a million, and `steps` and
-`replay` take four to seven.
+`replay` take five to eight. Replaying a million steps that each drag a large block takes about 15.
 
 It exits with 0 whatever it finds, with 2 for bad arguments or input, with 3 if output was lost, and
 with 141 if its output pipe was closed, as by `| head`.
