@@ -1,7 +1,7 @@
 # Notes
 
 ## Open questions
-None.
+- With `--decimal`, where does a version go among measurements with the same whole part? It can't keep its default place among those: that has `1.5` < `1.9.2` < `1.10`, and `1.10` is now before `1.5`, which would make a circle. For now its first piece counts as a whole number, so `1.9.2` is after `1` and `1.0`, and before `1 mm`, `1.05` and `1.9`. That keeps its place among all names that hold no measurement.
 
 ## Rules that must always hold
 1. However I shuffle a list, it sorts the same, with no name lost or added.
@@ -14,11 +14,15 @@ None.
 8. A folder's files stay together: between two names that start with `trip/`, every name starts with `trip/` or with something that reads like it. The same goes for any folder.
 9. Making the steps one at a time, as worded, turns my saved list into the new order, touching as few items as possible. The undo steps bring back exactly my saved list.
 10. `replay` never loses, adds or alters a name, and never makes a step that doesn't fit.
+11. With `--decimal`, measurements go by their exact value, however many digits stand on either side of the point.
+12. With `--decimal`, the moves and the steps lead to the very list that `sort --decimal` prints, touching as few items as possible.
+13. `--decimal` changes only the new order, and never the old code's verdicts or the form of any output.
 
 ## Other rules
 - `-` or `+` is a sign only when a digit follows it, and it starts the name or follows a space, a tab, `_`, `(`, `[` or `=`. So `temp -5` is negative, and `file-5` and `2027-01-06` aren't.
 - The separators are the space, the tab, `-`, `_`, `.` and `/`.
-- A point or a comma is never part of a number. So `1.9` is before `1.10`, `1.5` is before `1.25`, and `1,000` is before `999`.
+- A comma is never part of a number, so `1,000` is before `999`. Without `--decimal`, nor is a point, so `1.9` is before `1.10`, and `1.5` is before `1.25`.
+- With `--decimal`, only a point with a digit directly on each side joins runs of digits. Exactly two joined runs are a measurement, whatever stands around them. So `v1.5`, `.1.5`, `1.5.` and `1.2.3..1.5` all hold 1.5, and `1,000.5` holds 1 and 0.5.
 - Only 0 to 9 are digits. So the full-width `１０` is before `２`, as in the old code.
 - Moves start from the list as it's saved, and all the items come out before any goes back.
 - `steps` moves the very items that `moves` names, in the same order, even among repeated names. Each goes directly below the one that ends up directly above it, or to the top.
