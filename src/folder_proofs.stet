@@ -3,55 +3,55 @@
 part of order
 
 // Whatever follows a folder's last slash in the same gap changes nothing.
-proof fn folder_ends_with_its_gap(folder: [u8], name: [u8], start: Int, ranking: Ranking) {
+proof fn folder_ends_with_its_gap(folder: [u8], name: [u8], start: Int, reading: Reading) {
   require is_folder(folder), folder.is_prefix_of(name), 0 <= start < folder.size
   require not is_gap_at(name, start - 1), every at in start..folder.size { is_gap_at(name, at) }
 
-  claim parts(folder, ranking) == parts_until(name, start, ranking) + [gap_part(:folder, ranking)]
+  claim parts(folder, reading) == parts_until(name, start, reading) + [gap_part(:folder, reading)]
 
   prove every at in 0..folder.size { is_gap_at(folder, at) == is_gap_at(name, at) }
 
-  same_start_has_same_parts(folder, name, start, ranking)
+  same_start_has_same_parts(folder, name, start, reading)
 }
 
-proof fn files_start_with_their_folder(folder: [u8], name: [u8], end: Int, ranking: Ranking) {
+proof fn files_start_with_their_folder(folder: [u8], name: [u8], end: Int, reading: Reading) {
   require is_folder(folder), folder.is_prefix_of(name), folder.size <= end <= name.size
   decreases end
 
-  claim parts(folder, ranking).is_prefix_of(parts_until(name, end, ranking))
+  claim parts(folder, reading).is_prefix_of(parts_until(name, end, reading))
 
   if is_digit_at(name, end - 1) {
-    files_start_with_their_folder(folder, name, digits_start(name, end), ranking)
+    files_start_with_their_folder(folder, name, digits_start(name, end), reading)
   } else if not is_gap_at(name, end - 1) {
-    files_start_with_their_folder(folder, name, end - 1, ranking)
+    files_start_with_their_folder(folder, name, end - 1, reading)
   } else if gap_start(name, end) >= folder.size {
-    files_start_with_their_folder(folder, name, gap_start(name, end), ranking)
+    files_start_with_their_folder(folder, name, gap_start(name, end), reading)
   } else {
-    folder_ends_with_its_gap(folder, name, gap_start(name, end), ranking)
+    folder_ends_with_its_gap(folder, name, gap_start(name, end), reading)
   }
 }
 
 // Whether each part's rank tells if it's a number, a gap or neither. Of two such parts that differ,
 // one is lower.
-spec fn are_told_apart(list: [Part], ranking: Ranking) -> Bool {
+spec fn are_told_apart(list: [Part], reading: Reading) -> Bool {
   every at in 0..list.size {
-    (list[at].rank == ranking['0']) == (list[at].number is not none)
-      and (list[at].rank == ranking[' ']) == (list[at].gap is not none)
+    (list[at].rank == reading.ranking['0']) == (list[at].number is not none)
+      and (list[at].rank == reading.ranking[' ']) == (list[at].gap is not none)
   }
 }
 
-proof fn parts_are_told_apart(name: [u8], end: Int, ranking: Ranking) {
-  require keeps_numbers_and_gaps_apart(ranking), 0 <= end <= name.size
+proof fn parts_are_told_apart(name: [u8], end: Int, reading: Reading) {
+  require keeps_numbers_and_gaps_apart(reading), 0 <= end <= name.size
   decreases end
 
-  claim are_told_apart(parts_until(name, end, ranking), ranking)
+  claim are_told_apart(parts_until(name, end, reading), reading)
 
   if is_digit_at(name, end - 1) {
-    parts_are_told_apart(name, digits_start(name, end), ranking)
+    parts_are_told_apart(name, digits_start(name, end), reading)
   } else if is_gap_at(name, end - 1) {
-    parts_are_told_apart(name, gap_start(name, end), ranking)
+    parts_are_told_apart(name, gap_start(name, end), reading)
   } else if end > 0 {
-    parts_are_told_apart(name, end - 1, ranking)
+    parts_are_told_apart(name, end - 1, reading)
   }
 }
 
@@ -61,19 +61,19 @@ proof fn middle_shares_the_start(
   middle: [Part],
   last: [Part],
   count: Int,
-  ranking: Ranking,
+  reading: Reading,
 ) {
   require 0 <= count <= first.size, count <= last.size, first[..count] == last[..count]
   require not key_of(middle).less(key_of(first)), not key_of(last).less(key_of(middle))
-  require are_told_apart(first, ranking), are_told_apart(middle, ranking)
-  require ranking['0'] != ranking[' ']
+  require are_told_apart(first, reading), are_told_apart(middle, reading)
+  require reading.ranking['0'] != reading.ranking[' ']
   decreases count
 
   claim count <= middle.size and middle[..count] == first[..count]
 
   if count > 0 {
     at = count - 1
-    middle_shares_the_start(first, middle, last, at, ranking)
+    middle_shares_the_start(first, middle, last, at, reading)
     if at == middle.size or is_lower_part(middle[at], first[at]) {
       keys_go_by_parts(middle, first, at)
     } else if is_lower_part(last[at], middle[at]) {
@@ -82,26 +82,26 @@ proof fn middle_shares_the_start(
   }
 }
 
-proof fn a_folder_gap_ends_a_folder(name: [u8], end: Int, list: [Part], ranking: Ranking) {
-  require 0 <= end <= name.size, list.is_prefix_of(parts_until(name, end, ranking))
+proof fn a_folder_gap_ends_a_folder(name: [u8], end: Int, list: [Part], reading: Reading) {
+  require 0 <= end <= name.size, list.is_prefix_of(parts_until(name, end, reading))
   require list.size > 0, list[list.size - 1].gap == :folder
   decreases end
 
-  claim is_in_folder_like(name, list, ranking)
+  claim is_in_folder_like(name, list, reading)
 
   if is_digit_at(name, end - 1) {
-    a_folder_gap_ends_a_folder(name, digits_start(name, end), list, ranking)
+    a_folder_gap_ends_a_folder(name, digits_start(name, end), list, reading)
   } else if not is_gap_at(name, end - 1) {
-    a_folder_gap_ends_a_folder(name, end - 1, list, ranking)
-  } else if list.size <= parts_until(name, gap_start(name, end), ranking).size {
-    a_folder_gap_ends_a_folder(name, gap_start(name, end), list, ranking)
+    a_folder_gap_ends_a_folder(name, end - 1, list, reading)
+  } else if list.size <= parts_until(name, gap_start(name, end), reading).size {
+    a_folder_gap_ends_a_folder(name, gap_start(name, end), list, reading)
   } else if name[end - 1] != '/' {
     start = gap_start(name, end)
     prove gap_start(name, end - 1) == start
-    prove parts_until(name, end - 1, ranking) == parts_until(name, end, ranking)
-    a_folder_gap_ends_a_folder(name, end - 1, list, ranking)
+    prove parts_until(name, end - 1, reading) == parts_until(name, end, reading)
+    a_folder_gap_ends_a_folder(name, end - 1, list, reading)
   } else {
     // This slash is where the name is cut.
-    folder_ends_with_its_gap(name[..end], name, gap_start(name, end), ranking)
+    folder_ends_with_its_gap(name[..end], name, gap_start(name, end), reading)
   }
 }

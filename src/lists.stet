@@ -1,21 +1,21 @@
 // Reads a saved list, which has one name on each line.
 import io
-import ./legacy { CName, Ranking }
-import ./order { Name }
+import ./legacy { CName }
+import ./order { Name, Reading }
 
 pub data ZeroByte { line_number: Int }
 
 // An empty line is a name too, so that an item's position is always its line number.
-pub fn read_names(take input: io.Reader, ranking: Ranking) -> List<Name> {
+pub fn read_names(take input: io.Reader, reading: Reading) -> List<Name> {
   claim if succeeds {
-    every name in result { name.is_ranked_by(ranking) }
+    every name in result { name.is_read_by(reading) }
   }
 
   contents = input.read_all()
   var names = List<Name>()
   for at, line in lines_in(contents) {
     bytes = CName.of(copy line) else fail ZeroByte { line_number: at + 1 }
-    names.push(Name(bytes, ranking))
+    names.push(Name(bytes, reading))
   }
 
   names

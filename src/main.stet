@@ -4,7 +4,7 @@ import io
 import system
 import ./legacy { Legacy }
 import ./lists
-import ./order { Name }
+import ./order { Name, Reading }
 import ./plan_lines { Line }
 import ./plans
 import ./quoting { quoted }
@@ -41,7 +41,8 @@ type Section = pairs | circles | moves
 type BadInput { message: LogLine }
 
 fn read_list(file: cli.FileOrDash) -> List<Name> {
-  lists.read_names(io.reader_or_stdin(file.path()), Legacy.ranking()) catch e {
+  reading = Reading { ranking: Legacy.ranking() }
+  lists.read_names(io.reader_or_stdin(file.path()), reading) catch e {
     fail match e {
       io.Error(problem) => BadInput { message: "{problem}" }
       lists.ZeroByte(found) => BadInput {

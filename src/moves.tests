@@ -4,8 +4,8 @@ import ./legacy { Legacy }
 type Number = Int where 0 <= it <= 12
 
 fn items(numbers: [Int]) -> List<Name> {
-  ranking = Legacy.ranking()
-  numbers.map(number => Name(copy "item {number}".bytes, ranking))
+  reading = order.Reading { ranking: Legacy.ranking() }
+  numbers.map(number => Name(copy "item {number}".bytes, reading))
 }
 
 fn replayed(numbers: [Int], moves: [Move]) -> List<Int> {

@@ -5,34 +5,37 @@ part order_rules, order_proofs, folder_proofs
 
 import ./legacy { CName, Ranking }
 
+// All that decides a name's key, apart from the name.
+pub data Reading { ranking: Ranking }
+
 // Names whose keys are equal, such as "item 02" and "Item 2", go by their own bytes.
 pub type Name { key: List<u8>, pub readonly bytes: CName }
 
 pub Name is Ordered
 
-pub fn Name.new(take bytes: CName, ranking: Ranking) -> Name {
+pub fn Name.new(take bytes: CName, reading: Reading) -> Name {
   claim result.bytes == old bytes
-  claim result.is_ranked_by(ranking)
+  claim result.is_read_by(reading)
 
-  Name { key: sort_key(bytes, ranking), bytes }
+  Name { key: sort_key(bytes, reading), bytes }
 }
 
-// Whether `Name.new` made it with this ranking, as it does all the names of one list.
-pub spec fn Name.is_ranked_by(self, ranking: Ranking) -> Bool {
-  @key == key_of(parts(@bytes, ranking))
+// Whether `Name.new` made it with this reading, as it does all the names of one list.
+pub spec fn Name.is_read_by(self, reading: Reading) -> Bool {
+  @key == key_of(parts(@bytes, reading))
 }
 
 // The new order, for a proof that has only the names' bytes.
-pub spec fn precedes(a: [u8], b: [u8], ranking: Ranking) -> Bool {
-  a_key = key_of(parts(a, ranking))
-  b_key = key_of(parts(b, ranking))
+pub spec fn precedes(a: [u8], b: [u8], reading: Reading) -> Bool {
+  a_key = key_of(parts(a, reading))
+  b_key = key_of(parts(b, reading))
   a_key.less(b_key) or (a_key == b_key and a.less(b))
 }
 
-pub proof fn precedes_is_the_new_order(a: Name, b: Name, ranking: Ranking) {
-  require a.is_ranked_by(ranking), b.is_ranked_by(ranking)
+pub proof fn precedes_is_the_new_order(a: Name, b: Name, reading: Reading) {
+  require a.is_read_by(reading), b.is_read_by(reading)
 
-  claim (a < b) == precedes(a.bytes, b.bytes, ranking)
+  claim (a < b) == precedes(a.bytes, b.bytes, reading)
 }
 
 pub fn in_new_order(names: [Name]) -> List<Name> {
@@ -65,30 +68,33 @@ fn is_sign(name: [u8], at: Int) -> Bool {
 
 fn is_in_gap(name: [u8], at: Int) -> Bool { is_separator(name[at]) and not is_sign(name, at) }
 
-fn sort_key(name: [u8], ranking: Ranking) -> List<u8> {
-  claim result == key_of(parts(name, ranking))
+fn sort_key(name: [u8], reading: Reading) -> List<u8> {
+  claim result == key_of(parts(name, reading))
 
   var key = List<u8>(), at = 0
   while at < name.size {
-    invariant is_boundary(name, at) and key == key_of(parts_until(name, at, ranking))
+    invariant is_boundary(name, at) and key == key_of(parts_until(name, at, reading))
 
     if name[at].is_digit() {
       end = digits_end(name, at)
       is_negative = at > 0 and name[at - 1] == '-' and is_sign(name, at - 1)
-      key.push(ranking['0'])
+      key.push(reading.ranking['0'])
       add_number(edit key, name[at..end], is_negative)
-      proof number_adds_its_key(name, at, end, ranking)
+      proof number_adds_its_key(name, at, end, reading)
       at = end
     } else if is_in_gap(name, at) {
       end = gap_end(name, at)
       is_indent = at == 0 and name[..end].all(byte => byte is ' ' | '\t')
-      if not is_indent { key.extend([ranking[' '], gap_kind(name, at, end)]) }
-      proof gap_adds_its_key(name, at, end, ranking)
+      if not is_indent { key.extend([reading.ranking[' '], gap_kind(name, at, end)]) }
+      proof gap_adds_its_key(name, at, end, reading)
       at = end
     } else {
-      if not is_sign(name, at) { key.push(ranking[name[at]]) }
-      if is_letter(name[at]) and has_digit_next(name, at) { key.extend([ranking[' '], plain_gap]) }
-      proof character_adds_its_key(name, at, ranking)
+      if not is_sign(name, at) { key.push(reading.ranking[name[at]]) }
+      if is_letter(name[at]) and has_digit_next(name, at) {
+        key.extend([reading.ranking[' '], plain_gap])
+      }
+
+      proof character_adds_its_key(name, at, reading)
       at += 1
     }
   }

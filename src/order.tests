@@ -3,7 +3,7 @@ import ./legacy { Legacy }
 import ./new_model
 import ./samples { Fragment, spelled }
 
-fn name(text: Str) -> Name { Name(copy text.bytes, Legacy.ranking()) }
+fn name(text: Str) -> Name { Name(copy text.bytes, Reading { ranking: Legacy.ranking() }) }
 
 fn rises(texts: [Str]) -> Bool { texts.map(text => name(text)).is_sorted() }
 
@@ -46,9 +46,9 @@ const characters: List<u8> =
   List.filled_by(255, at => u8(at + 1)).filter(byte => not "0123456789 \t-_./".bytes.has(byte))
 
 test "a space is read before a number after each letter, and after no other character" {
-  ranking = Legacy.ranking()
+  reading = Reading { ranking: Legacy.ranking() }
   for byte in characters {
-    is_first = Name(['x', byte, '2'], ranking) < Name(['x', byte, ' ', '3'], ranking)
+    is_first = Name(['x', byte, '2'], reading) < Name(['x', byte, ' ', '3'], reading)
     expect is_first == letters.has(byte)
   }
 }
@@ -73,9 +73,9 @@ test "digits that are added to a number make another number, and not a copy" {
 }
 
 test "a point starts an extension before each letter, and before no other character" {
-  ranking = Legacy.ranking()
+  reading = Reading { ranking: Legacy.ranking() }
   for byte in characters {
-    is_first = Name(['x', '.', byte, 'z'], ranking) < Name(['x', ' ', byte, 'y'], ranking)
+    is_first = Name(['x', '.', byte, 'z'], reading) < Name(['x', ' ', byte, 'y'], reading)
     expect is_first == letters.has(byte)
   }
 }
@@ -142,13 +142,13 @@ test "names that would tie go by their bytes" {
 }
 
 test "other characters rank as the old code ranks them" {
-  ranking = Legacy.ranking()
+  reading = Reading { ranking: Legacy.ranking() }
   for a in characters {
     // The endings show that a tie between the characters lets the rest of the name decide.
-    first = Name(['x', a, 'z'], ranking)
+    first = Name(['x', a, 'z'], reading)
     expected = legacy.verdicts(first.bytes, characters.map(b => ['x', b, 'y']))
     for at, b in characters {
-      expect (first < Name(['x', b, 'y'], ranking)) == (expected[at] == :before)
+      expect (first < Name(['x', b, 'y'], reading)) == (expected[at] == :before)
     }
   }
 }

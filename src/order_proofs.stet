@@ -66,45 +66,46 @@ spec fn key_of(list: [Part]) -> [u8] {
   }
 }
 
-proof fn number_adds_its_key(name: [u8], start: Int, end: Int, ranking: Ranking) {
+proof fn number_adds_its_key(name: [u8], start: Int, end: Int, reading: Reading) {
   require is_number_at(name, start, end)
 
-  claim key_of(parts_until(name, end, ranking))
-    == key_of(parts_until(name, start, ranking))
-      + [ranking['0']]
+  claim key_of(parts_until(name, end, reading))
+    == key_of(parts_until(name, start, reading))
+      + [reading.ranking['0']]
       + number_key(unpadded(name[start..end]), has_minus_before(name, start))
 
   padding_adds_nothing(name[start..end])
   value_has_one_spelling(unpadded(name[start..end]))
 }
 
-proof fn gap_adds_its_key(name: [u8], start: Int, end: Int, ranking: Ranking) {
+proof fn gap_adds_its_key(name: [u8], start: Int, end: Int, reading: Reading) {
   require 0 <= start < end <= name.size, not is_gap_at(name, start - 1)
   require every at in start..end { is_gap_at(name, at) }
 
-  claim key_of(parts_until(name, end, ranking))
-    == key_of(parts_until(name, start, ranking))
+  claim key_of(parts_until(name, end, reading))
+    == key_of(parts_until(name, start, reading))
       + if start == 0 and is_indent_until(name, end) {
         []
       } else {
-        [ranking[' '], gap_key(gap_at(name, start, end))]
+        [reading.ranking[' '], gap_key(gap_at(name, start, end))]
       }
 }
 
-proof fn character_adds_its_key(name: [u8], at: Int, ranking: Ranking) {
+proof fn character_adds_its_key(name: [u8], at: Int, reading: Reading) {
   require 0 <= at < name.size, not is_digit_at(name, at), not is_gap_at(name, at)
 
-  claim key_of(parts_until(name, at + 1, ranking))
-    == key_of(parts_until(name, at, ranking))
-      + (if is_sign_at(name, at) { [] } else { [ranking[name[at]]] })
+  claim key_of(parts_until(name, at + 1, reading))
+    == key_of(parts_until(name, at, reading))
+      + (if is_sign_at(name, at) { [] } else { [reading.ranking[name[at]]] })
       + (if is_letter_at(name, at) and is_digit_at(name, at + 1) {
-        [ranking[' '], plain_gap]
+        [reading.ranking[' '], plain_gap]
       } else {
         []
       })
 
-  before = parts_until(name, at, ranking)
-  prove key_of(before + [Part { rank: ranking[name[at]] }]) == key_of(before) + [ranking[name[at]]]
+  before = parts_until(name, at, reading)
+  prove key_of(before + [Part { rank: reading.ranking[name[at]] }])
+    == key_of(before) + [reading.ranking[name[at]]]
 }
 
 proof fn key_only_grows(list: [Part], count: Int) {
@@ -116,54 +117,54 @@ proof fn key_only_grows(list: [Part], count: Int) {
   if count < list.size { key_only_grows(list[..list.size - 1], count) }
 }
 
-proof fn parts_only_grow(name: [u8], at: Int, end: Int, ranking: Ranking) {
+proof fn parts_only_grow(name: [u8], at: Int, end: Int, reading: Reading) {
   require is_boundary(name, at), at <= end <= name.size
   decreases end
 
-  claim parts_until(name, at, ranking).is_prefix_of(parts_until(name, end, ranking))
+  claim parts_until(name, at, reading).is_prefix_of(parts_until(name, end, reading))
 
   if at < end {
     if is_digit_at(name, end - 1) {
-      parts_only_grow(name, at, digits_start(name, end), ranking)
+      parts_only_grow(name, at, digits_start(name, end), reading)
     } else if is_gap_at(name, end - 1) {
-      parts_only_grow(name, at, gap_start(name, end), ranking)
+      parts_only_grow(name, at, gap_start(name, end), reading)
     } else {
-      parts_only_grow(name, at, end - 1, ranking)
+      parts_only_grow(name, at, end - 1, reading)
     }
   }
 }
 
-proof fn same_start_has_same_parts(a: [u8], b: [u8], end: Int, ranking: Ranking) {
+proof fn same_start_has_same_parts(a: [u8], b: [u8], end: Int, reading: Reading) {
   require 0 <= end <= a.size, end <= b.size, every at in 0..end { a[at] == b[at] }
   require is_digit_at(a, end) == is_digit_at(b, end)
   require is_letter_at(a, end) == is_letter_at(b, end)
   decreases end
 
-  claim parts_until(a, end, ranking) == parts_until(b, end, ranking)
+  claim parts_until(a, end, reading) == parts_until(b, end, reading)
 
   if is_digit_at(a, end - 1) {
     start = digits_start(a, end)
-    same_start_has_same_parts(a, b, start, ranking)
+    same_start_has_same_parts(a, b, start, reading)
   } else if is_gap_at(a, end - 1) {
     start = gap_start(a, end)
     prove every at in 0..end { is_gap_at(a, at) == is_gap_at(b, at) }
     prove gap_start(b, end) == start
-    same_start_has_same_parts(a, b, start, ranking)
+    same_start_has_same_parts(a, b, start, reading)
   } else if end > 0 {
-    same_start_has_same_parts(a, b, end - 1, ranking)
+    same_start_has_same_parts(a, b, end - 1, reading)
   }
 }
 
-proof fn a_space_is_always_read(word: [u8], name: [u8], start: Int, ranking: Ranking) {
+proof fn a_space_is_always_read(word: [u8], name: [u8], start: Int, reading: Reading) {
   require is_letter_at(word, word.size - 1), is_digit_at(name, start)
   require name[..start] == word or name[..start] == word + [' ']
 
-  claim parts_until(name, start, ranking) == parts(word, ranking) + [gap_part(:plain, ranking)]
+  claim parts_until(name, start, reading) == parts(word, reading) + [gap_part(:plain, reading)]
   claim not has_minus_before(name, start)
 
-  same_start_has_same_parts(word, name, word.size - 1, ranking)
+  same_start_has_same_parts(word, name, word.size - 1, reading)
   if start > word.size {
-    prove parts_until(name, word.size, ranking) == parts(word, ranking)
+    prove parts_until(name, word.size, reading) == parts(word, reading)
   }
 }
 
@@ -305,26 +306,26 @@ proof fn keys_go_by_parts(a: [Part], b: [Part], at: Int) {
   }
 }
 
-proof fn early_part_decides(a: [u8], a_end: Int, b: [u8], b_end: Int, ranking: Ranking) {
-  require is_boundary(a, a_end), is_boundary(b, b_end), parts_until(a, a_end, ranking).size > 0
+proof fn early_part_decides(a: [u8], a_end: Int, b: [u8], b_end: Int, reading: Reading) {
+  require is_boundary(a, a_end), is_boundary(b, b_end), parts_until(a, a_end, reading).size > 0
   require goes_first_at(
-    parts_until(a, a_end, ranking),
-    parts_until(b, b_end, ranking),
-    parts_until(a, a_end, ranking).size - 1,
+    parts_until(a, a_end, reading),
+    parts_until(b, b_end, reading),
+    parts_until(a, a_end, reading).size - 1,
   )
 
-  claim key_of(parts(a, ranking)).less(key_of(parts(b, ranking)))
+  claim key_of(parts(a, reading)).less(key_of(parts(b, reading)))
 
-  parts_only_grow(a, a_end, a.size, ranking)
-  parts_only_grow(b, b_end, b.size, ranking)  // What follows can't matter in either name.
-  keys_go_by_parts(parts(a, ranking), parts(b, ranking), parts_until(a, a_end, ranking).size - 1)
+  parts_only_grow(a, a_end, a.size, reading)
+  parts_only_grow(b, b_end, b.size, reading)  // What follows can't matter in either name.
+  keys_go_by_parts(parts(a, reading), parts(b, reading), parts_until(a, a_end, reading).size - 1)
 }
 
-proof fn key_is_the_ranks(name: [u8], end: Int, ranking: Ranking) {
+proof fn key_is_the_ranks(name: [u8], end: Int, reading: Reading) {
   require is_only_characters(name), 0 <= end <= name.size
   decreases end
 
-  claim key_of(parts_until(name, end, ranking)) == name[..end].map(byte => ranking[byte])
+  claim key_of(parts_until(name, end, reading)) == name[..end].map(byte => reading.ranking[byte])
 
-  if end > 0 { key_is_the_ranks(name, end - 1, ranking) }
+  if end > 0 { key_is_the_ranks(name, end - 1, reading) }
 }

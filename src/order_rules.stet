@@ -9,17 +9,17 @@ spec data Part { rank: u8, number: Int? = none, gap: Gap? = none }
 // The kinds of gap, from the lowest.
 type Gap = folder | extension | plain
 
-spec fn parts(name: [u8], ranking: Ranking) -> [Part] { parts_until(name, name.size, ranking) }
+spec fn parts(name: [u8], reading: Reading) -> [Part] { parts_until(name, name.size, reading) }
 
 // The parts that come from a name's first `end` bytes. A sign belongs to the number after it.
-spec fn parts_until(name: [u8], end: Int, ranking: Ranking) -> [Part] {
+spec fn parts_until(name: [u8], end: Int, reading: Reading) -> [Part] {
   decreases end
 
   if not 0 < end <= name.size { return [] }
   if is_digit_at(name, end - 1) {
     start = digits_start(name, end)
-    number = Part { rank: ranking['0'], number: value_at(name, start, end) }
-    return parts_until(name, start, ranking) + [number]
+    number = Part { rank: reading.ranking['0'], number: value_at(name, start, end) }
+    return parts_until(name, start, reading) + [number]
   }
 
   if is_gap_at(name, end - 1) {
@@ -27,13 +27,13 @@ spec fn parts_until(name: [u8], end: Int, ranking: Ranking) -> [Part] {
     if is_indent_until(name, end) { return [] }
 
     start = gap_start(name, end)
-    return parts_until(name, start, ranking) + [gap_part(gap_at(name, start, end), ranking)]
+    return parts_until(name, start, reading) + [gap_part(gap_at(name, start, end), reading)]
   }
 
-  parts_until(name, end - 1, ranking) + character_parts(name, end - 1, ranking)
+  parts_until(name, end - 1, reading) + character_parts(name, end - 1, reading)
 }
 
-spec fn gap_part(gap: Gap, ranking: Ranking) -> Part { Part { rank: ranking[' '], gap } }
+spec fn gap_part(gap: Gap, reading: Reading) -> Part { Part { rank: reading.ranking[' '], gap } }
 
 spec fn gap_at(name: [u8], start: Int, end: Int) -> Gap {
   require 0 <= start < end <= name.size
@@ -42,15 +42,15 @@ spec fn gap_at(name: [u8], start: Int, end: Int) -> Gap {
   if name[end - 1] == '.' and is_letter_at(name, end) { :extension } else { :plain }
 }
 
-spec fn character_parts(name: [u8], at: Int, ranking: Ranking) -> [Part] {
+spec fn character_parts(name: [u8], at: Int, reading: Reading) -> [Part] {
   require 0 <= at < name.size
 
   if is_sign_at(name, at) { return [] }
 
   // A number right after a letter reads as if a space stood before it.
-  character = Part { rank: ranking[name[at]] }
+  character = Part { rank: reading.ranking[name[at]] }
   if is_letter_at(name, at) and is_digit_at(name, at + 1) {
-    [character, gap_part(:plain, ranking)]
+    [character, gap_part(:plain, reading)]
   } else {
     [character]
   }
@@ -139,18 +139,18 @@ spec fn goes_first_at(a: [Part], b: [Part], at: Int) -> Bool {
 }
 
 // The first part that differs decides, whatever follows it.
-pub proof fn names_go_by_their_parts(a: CName, b: CName, at: Int, ranking: Ranking) {
-  require goes_first_at(parts(a, ranking), parts(b, ranking), at)
+pub proof fn names_go_by_their_parts(a: CName, b: CName, at: Int, reading: Reading) {
+  require goes_first_at(parts(a, reading), parts(b, reading), at)
 
-  claim Name(a, ranking) < Name(b, ranking)
+  claim Name(a, reading) < Name(b, reading)
 
-  keys_go_by_parts(parts(a, ranking), parts(b, ranking), at)
+  keys_go_by_parts(parts(a, reading), parts(b, reading), at)
 }
 
-pub proof fn names_that_read_alike_go_by_bytes(a: CName, b: CName, ranking: Ranking) {
-  require parts(a, ranking) == parts(b, ranking)
+pub proof fn names_that_read_alike_go_by_bytes(a: CName, b: CName, reading: Reading) {
+  require parts(a, reading) == parts(b, reading)
 
-  claim (Name(a, ranking) < Name(b, ranking)) == (a < b)
+  claim (Name(a, reading) < Name(b, reading)) == (a < b)
 }
 
 // Of two names that are the same up to a run of digits, the one with the lower value goes first,
@@ -161,15 +161,15 @@ pub proof fn numbers_go_by_value(
   start: Int,
   a_end: Int,
   b_end: Int,
-  ranking: Ranking,
+  reading: Reading,
 ) {
   require is_number_at(a, start, a_end), is_number_at(b, start, b_end), a[..start] == b[..start]
   require value_at(a, start, a_end) < value_at(b, start, b_end)
 
-  claim Name(a, ranking) < Name(b, ranking)
+  claim Name(a, reading) < Name(b, reading)
 
-  same_start_has_same_parts(a, b, start, ranking)
-  early_part_decides(a, a_end, b, b_end, ranking)
+  same_start_has_same_parts(a, b, start, reading)
+  early_part_decides(a, a_end, b, b_end, reading)
 }
 
 // That holds too if what comes before the numbers only reads alike. It may differ in case, in
@@ -181,15 +181,15 @@ pub proof fn numbers_go_by_value_after_like_parts(
   b: CName,
   b_start: Int,
   b_end: Int,
-  ranking: Ranking,
+  reading: Reading,
 ) {
   require is_number_at(a, a_start, a_end), is_number_at(b, b_start, b_end)
-  require parts_until(a, a_start, ranking) == parts_until(b, b_start, ranking)
+  require parts_until(a, a_start, reading) == parts_until(b, b_start, reading)
   require value_at(a, a_start, a_end) < value_at(b, b_start, b_end)
 
-  claim Name(a, ranking) < Name(b, ranking)
+  claim Name(a, reading) < Name(b, reading)
 
-  early_part_decides(a, a_end, b, b_end, ranking)
+  early_part_decides(a, a_end, b, b_end, reading)
 }
 
 // Item 2 comes before item 10, whether or not either has a space between the word and its number.
@@ -201,18 +201,18 @@ pub proof fn a_space_does_not_hide_a_number(
   b: CName,
   b_start: Int,
   b_end: Int,
-  ranking: Ranking,
+  reading: Reading,
 ) {
   require is_letter_at(word, word.size - 1)
   require is_number_at(a, a_start, a_end), a[..a_start] == word or a[..a_start] == word + [' ']
   require is_number_at(b, b_start, b_end), b[..b_start] == word or b[..b_start] == word + [' ']
   require value_of_digits(a[a_start..a_end], 10) < value_of_digits(b[b_start..b_end], 10)
 
-  claim Name(a, ranking) < Name(b, ranking)
+  claim Name(a, reading) < Name(b, reading)
 
-  a_space_is_always_read(word, a, a_start, ranking)
-  a_space_is_always_read(word, b, b_start, ranking)
-  numbers_go_by_value_after_like_parts(a, a_start, a_end, b, b_start, b_end, ranking)
+  a_space_is_always_read(word, a, a_start, reading)
+  a_space_is_always_read(word, b, b_start, reading)
+  numbers_go_by_value_after_like_parts(a, a_start, a_end, b, b_start, b_end, reading)
 }
 
 spec fn starts_with_whole(name: [u8], start: [u8]) -> Bool {
@@ -220,37 +220,37 @@ spec fn starts_with_whole(name: [u8], start: [u8]) -> Bool {
 }
 
 // The next three show that real names meet those conditions, whatever else they end with.
-pub proof fn case_does_not_hide_a_number(a: CName, b: CName, ranking: Ranking) {
+pub proof fn case_does_not_hide_a_number(a: CName, b: CName, reading: Reading) {
   require starts_with_whole(a, "Item 2"), starts_with_whole(b, "item 10")
-  require ranking['I'] == ranking['i']
+  require reading.ranking['I'] == reading.ranking['i']
 
-  claim Name(a, ranking) < Name(b, ranking)
+  claim Name(a, reading) < Name(b, reading)
 
-  numbers_go_by_value_after_like_parts(a, 5, 6, b, 5, 7, ranking)
+  numbers_go_by_value_after_like_parts(a, 5, 6, b, 5, 7, reading)
 }
 
-pub proof fn padding_does_not_hide_a_later_number(a: CName, b: CName, ranking: Ranking) {
+pub proof fn padding_does_not_hide_a_later_number(a: CName, b: CName, reading: Reading) {
   require starts_with_whole(a, "disc 01 track 2"), starts_with_whole(b, "disc 1 track 10")
 
-  claim Name(a, ranking) < Name(b, ranking)
+  claim Name(a, reading) < Name(b, reading)
 
-  same_start_has_same_parts(a, b, 5, ranking)
-  prove parts_until(a, 7, ranking) == parts_until(b, 6, ranking)
-  prove parts_until(a, 8, ranking) == parts_until(b, 7, ranking)
-  prove parts_until(a, 10, ranking) == parts_until(b, 9, ranking)
-  prove parts_until(a, 12, ranking) == parts_until(b, 11, ranking)
-  prove parts_until(a, 13, ranking) == parts_until(b, 12, ranking)
-  prove parts_until(a, 14, ranking) == parts_until(b, 13, ranking)
+  same_start_has_same_parts(a, b, 5, reading)
+  prove parts_until(a, 7, reading) == parts_until(b, 6, reading)
+  prove parts_until(a, 8, reading) == parts_until(b, 7, reading)
+  prove parts_until(a, 10, reading) == parts_until(b, 9, reading)
+  prove parts_until(a, 12, reading) == parts_until(b, 11, reading)
+  prove parts_until(a, 13, reading) == parts_until(b, 12, reading)
+  prove parts_until(a, 14, reading) == parts_until(b, 13, reading)
 
-  numbers_go_by_value_after_like_parts(a, 14, 15, b, 13, 15, ranking)
+  numbers_go_by_value_after_like_parts(a, 14, 15, b, 13, 15, reading)
 }
 
-pub proof fn a_negative_number_goes_first(a: CName, b: CName, ranking: Ranking) {
+pub proof fn a_negative_number_goes_first(a: CName, b: CName, reading: Reading) {
   require starts_with_whole(a, "t -3"), starts_with_whole(b, "t 2")
 
-  claim Name(a, ranking) < Name(b, ranking)
+  claim Name(a, reading) < Name(b, reading)
 
-  numbers_go_by_value_after_like_parts(a, 3, 4, b, 2, 3, ranking)
+  numbers_go_by_value_after_like_parts(a, 3, 4, b, 2, 3, reading)
 }
 
 spec fn is_only_characters(name: [u8]) -> Bool {
@@ -258,30 +258,30 @@ spec fn is_only_characters(name: [u8]) -> Bool {
 }
 
 // Names with no numbers or separators go by their bytes' ranks alone.
-pub proof fn characters_keep_their_ranks(a: CName, b: CName, ranking: Ranking) {
+pub proof fn characters_keep_their_ranks(a: CName, b: CName, reading: Reading) {
   require is_only_characters(a), is_only_characters(b)
-  require a.map(byte => ranking[byte]).less(b.map(byte => ranking[byte]))
+  require a.map(byte => reading.ranking[byte]).less(b.map(byte => reading.ranking[byte]))
 
-  claim Name(a, ranking) < Name(b, ranking)
+  claim Name(a, reading) < Name(b, reading)
 
-  key_is_the_ranks(a, a.size, ranking)
-  key_is_the_ranks(b, b.size, ranking)  // So the keys are the two lists that were compared above.
+  key_is_the_ranks(a, a.size, reading)
+  key_is_the_ranks(b, b.size, reading)  // So the keys are the two lists that were compared above.
 }
 
 spec fn is_folder(name: [u8]) -> Bool { name.size > 0 and name[name.size - 1] == '/' }
 
 // Whether a name starts with a folder that has these parts.
-spec fn is_in_folder_like(name: [u8], folder: [Part], ranking: Ranking) -> Bool {
+spec fn is_in_folder_like(name: [u8], folder: [Part], reading: Reading) -> Bool {
   any end in 0..=name.size {
-    is_folder(name[..end]) and parts(name[..end], ranking) == folder
+    is_folder(name[..end]) and parts(name[..end], reading) == folder
   }
 }
 
 // Whether `0` and the space each have a rank to themselves, as a test shows for the C code.
-spec fn keeps_numbers_and_gaps_apart(ranking: Ranking) -> Bool {
+spec fn keeps_numbers_and_gaps_apart(reading: Reading) -> Bool {
   every byte in 0..256 {
-    (ranking[byte] == ranking['0']) == (byte == '0')
-      and (ranking[byte] == ranking[' ']) == (byte == ' ')
+    (reading.ranking[byte] == reading.ranking['0']) == (byte == '0')
+      and (reading.ranking[byte] == reading.ranking[' ']) == (byte == ' ')
   }
 }
 
@@ -291,28 +291,28 @@ pub proof fn a_folder_stays_together(
   first: CName,
   middle: CName,
   last: CName,
-  ranking: Ranking,
+  reading: Reading,
 ) {
-  require keeps_numbers_and_gaps_apart(ranking)
+  require keeps_numbers_and_gaps_apart(reading)
   require is_folder(folder), folder.is_prefix_of(first), folder.is_prefix_of(last)
 
-  claim if Name(first, ranking) <= Name(middle, ranking) <= Name(last, ranking) {
-    is_in_folder_like(middle, parts(folder, ranking), ranking)
+  claim if Name(first, reading) <= Name(middle, reading) <= Name(last, reading) {
+    is_in_folder_like(middle, parts(folder, reading), reading)
   }
 
-  start = parts(folder, ranking)
-  if not precedes(middle, first, ranking) and not precedes(last, middle, ranking) {
-    files_start_with_their_folder(folder, first, first.size, ranking)
-    files_start_with_their_folder(folder, last, last.size, ranking)
-    parts_are_told_apart(first, first.size, ranking)
-    parts_are_told_apart(middle, middle.size, ranking)  // So the two can be compared at each part.
+  start = parts(folder, reading)
+  if not precedes(middle, first, reading) and not precedes(last, middle, reading) {
+    files_start_with_their_folder(folder, first, first.size, reading)
+    files_start_with_their_folder(folder, last, last.size, reading)
+    parts_are_told_apart(first, first.size, reading)
+    parts_are_told_apart(middle, middle.size, reading)  // So the two can be compared at each part.
     middle_shares_the_start(
-      parts(first, ranking),
-      parts(middle, ranking),
-      parts(last, ranking),
+      parts(first, reading),
+      parts(middle, reading),
+      parts(last, reading),
       start.size,
-      ranking,
+      reading,
     )
-    a_folder_gap_ends_a_folder(middle, middle.size, start, ranking)
+    a_folder_gap_ends_a_folder(middle, middle.size, start, reading)
   }
 }

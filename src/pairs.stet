@@ -1,7 +1,7 @@
 // Asks the old code about every pair of different names in a list.
-import ./legacy { CName, Ranking, Verdict, answers, has_asked }
+import ./legacy { CName, Verdict, answers, has_asked }
 import ./limits { has_room, shown_count }
-import ./order { Name }
+import ./order { Name, Reading }
 
 // Returns each name once, in the new order. The new verdict on a pair is then just their positions,
 // and nothing that's reported about pairs depends on how the list was shuffled.
@@ -11,10 +11,10 @@ pub fn distinct_names(names: [Name]) -> List<CName> {
     any name in names { name.bytes == bytes }
   }
 
-  claim every ranking: Ranking {
-    if every name in names { name.is_ranked_by(ranking) } {
+  claim every reading: Reading {
+    if every name in names { name.is_read_by(reading) } {
       every second in 0..result.size {
-        every first in 0..second { order.precedes(result[first], result[second], ranking) }
+        every first in 0..second { order.precedes(result[first], result[second], reading) }
       }
     }
   }

@@ -4,8 +4,8 @@ import ./samples { Fragment, spelled }
 test "each pair that differs is found once, with its names in the new order" (
   spellings: List<List<Fragment>>,
 ) {
-  ranking = Legacy.ranking()
-  names = spellings.map(fragments => Name(spelled(fragments).into_bytes(), ranking))
+  reading = Reading { ranking: Legacy.ranking() }
+  names = spellings.map(fragments => Name(spelled(fragments).into_bytes(), reading))
   var expected = Map<(List<u8>, List<u8>), Verdict>()
   for a in names {
     for at, verdict in legacy.verdicts(a.bytes, names.map(b => b.bytes)) {

@@ -5,8 +5,8 @@ import ./steps_model
 type Number = Int where 0 <= it <= 12
 
 fn items(numbers: [Int]) -> List<Name> {
-  ranking = Legacy.ranking()
-  numbers.map(number => Name(copy "item {number}".bytes, ranking))
+  reading = order.Reading { ranking: Legacy.ranking() }
+  numbers.map(number => Name(copy "item {number}".bytes, reading))
 }
 
 fn after(numbers: [Int], steps: [Step]) -> List<Int> {
