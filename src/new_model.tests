@@ -6,7 +6,7 @@ import ./old_model
 
 const ranking: Ranking = old_model.ranking()
 
-// `value` is a number's value, or the kind of a run of separators.
+// `value` is a number's value, scaled to a whole number, or the kind of a run of separators.
 data Token { rank: u8, value: big.Integer = big.Integer.from_int(0) }
 
 fn is_letter(byte: u8) -> Bool { byte.lower_ascii() is 'a'..='z' or byte > 127 }
@@ -18,27 +18,53 @@ fn run_token(run: [u8], rest: [u8]) -> Token {
   Token { rank: ranking[' '], value: big.Integer.from_int(kind) }
 }
 
-fn tokens(text: Str) -> List<Token> {
+// The runs of digits that `text` starts with, for as long as single points join them.
+fn joined_runs(text: [u8]) -> List<[u8]> {
+  var runs = List<[u8]>()
+  for piece in text.split('.') {
+    digits = piece[..piece.skip(0, ascii_set("0123456789"))]
+    if not digits.is_empty() { runs.push(digits) }
+    if digits.is_empty() or digits.size < piece.size { break }
+  }
+
+  runs
+}
+
+fn number_token(sign: Str, whole: [u8], decimals: [u8], places: Int) -> Token {
+  spelling = "{sign}{whole.utf8_lossy()}{decimals.utf8_lossy().pad_end(places, '0')}"
+  value = big.Integer.parse_decimal(spelling, max_digits: spelling.size) else panic("not digits")
+  Token { rank: ranking['0'], value }
+}
+
+// Every number is written out to `places` decimal places, and read without its point.
+fn tokens(text: Str, is_decimal: Bool, places: Int) -> List<Token> {
   var rest = text.bytes[text.bytes.skip(0, ascii_set(" \t"))..]
   var found = List<Token>(), previous: u8 = ' ', run = List<u8>()
   while rest.first() is some(first) {
     has_sign = "+-".bytes.has(first) and " \t_([=".bytes.has(previous)
     unsigned = if has_sign { rest[1..] } else { rest }
-    digits = unsigned[..unsigned.skip(0, ascii_set("0123456789"))]
-    is_break = digits.is_empty() and " \t-_./".bytes.has(first)
-    if not digits.is_empty() and is_letter(previous) { run.push(' ') }
+    runs = joined_runs(unsigned)
+    is_break = runs.is_empty() and " \t-_./".bytes.has(first)
+    if not runs.is_empty() and is_letter(previous) { run.push(' ') }
     if not is_break and not run.is_empty() {
       found.push(run_token(run, rest))
       run.clear()
     }
 
-    if not digits.is_empty() {
-      spelling = if first == '-' { "-{digits.utf8_lossy()}" } else { digits.utf8_lossy() }
-      value = big.Integer.parse_decimal(spelling, max_digits: digits.size) else panic("not digits")
-      found.push(Token { rank: ranking['0'], value })
+    if not runs.is_empty() {
+      sign = if first == '-' { "-" } else { "" }
+      if is_decimal and runs.size == 2 {
+        found.push(number_token(sign, runs[0], runs[1], places))
+      } else {
+        found.push(number_token(sign, runs[0], "", places))
+        for piece in runs[1..] {
+          found.push(run_token(".", piece))
+          found.push(number_token("", piece, "", places))
+        }
+      }
 
       previous = '0'
-      rest = unsigned[digits.size..]
+      rest = unsigned[runs.sum(digits => digits.size + 1) - 1..]
     } else {
       if is_break { run.push(first) } else { found.push(Token { rank: ranking[first] }) }
       previous = first
@@ -50,11 +76,18 @@ fn tokens(text: Str) -> List<Token> {
   found
 }
 
-pub fn read_alike(a: Str, b: Str) -> Bool { tokens(a) == tokens(b) }
+fn tokens_of_both(a: Str, b: Str, is_decimal: Bool) -> (List<Token>, List<Token>) {
+  places = if is_decimal { max(a.size, b.size) } else { 0 }
+  (tokens(a, is_decimal, places), tokens(b, is_decimal, places))
+}
 
-pub fn precedes(a: Str, b: Str) -> Bool {
-  left = tokens(a)
-  right = tokens(b)
+pub fn read_alike(a: Str, b: Str, is_decimal: Bool = false) -> Bool {
+  (left, right) = tokens_of_both(a, b, is_decimal)
+  left == right
+}
+
+pub fn precedes(a: Str, b: Str, is_decimal: Bool = false) -> Bool {
+  (left, right) = tokens_of_both(a, b, is_decimal)
   for at in 0..min(left.size, right.size) {
     if left[at].rank != right[at].rank { return left[at].rank < right[at].rank }
     if left[at].value != right[at].value { return left[at].value.compare(right[at].value) < 0 }

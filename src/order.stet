@@ -5,8 +5,9 @@ part order_rules, order_proofs, folder_proofs
 
 import ./legacy { CName, Ranking }
 
-// All that decides a name's key, apart from the name.
-pub data Reading { ranking: Ranking }
+// All that decides a name's key, apart from the name. With `is_decimal`, a measurement such as 1.25
+// is one number.
+pub data Reading { ranking: Ranking, is_decimal: Bool = false }
 
 // Names whose keys are equal, such as "item 02" and "Item 2", go by their own bytes.
 pub type Name { key: List<u8>, pub readonly bytes: CName }
@@ -76,10 +77,12 @@ fn sort_key(name: [u8], reading: Reading) -> List<u8> {
     invariant is_boundary(name, at) and key == key_of(parts_until(name, at, reading))
 
     if name[at].is_digit() {
-      end = digits_end(name, at)
-      is_negative = at > 0 and name[at - 1] == '-' and is_sign(name, at - 1)
+      point = digits_end(name, at)
+      end = if reading.is_decimal { decimal_end(name, at, point) } else { point }
+      decimals = name[min(point + 1, end)..end]
+      has_minus = at > 0 and name[at - 1] == '-' and is_sign(name, at - 1)
       key.push(reading.ranking['0'])
-      add_number(edit key, name[at..end], is_negative)
+      add_number(edit key, name[at..point], decimals, has_minus)
       proof number_adds_its_key(name, at, end, reading)
       at = end
     } else if is_in_gap(name, at) {
@@ -112,6 +115,19 @@ fn digits_end(name: [u8], start: Int) -> Int {
   end
 }
 
+fn joins_digits(name: [u8], at: Int) -> Bool {
+  at > 0 and has_digit_next(name, at) and name[at] == '.' and name[at - 1].is_digit()
+}
+
+// Where a number ends, if name[start..point] is its whole part. It has a fraction only if exactly
+// two runs of digits are joined, since more are a version or a date.
+fn decimal_end(name: [u8], start: Int, point: Int) -> Int {
+  if not joins_digits(name, point) or joins_digits(name, start - 1) { return point }
+
+  end = digits_end(name, point + 1)
+  if joins_digits(name, end) { point } else { end }
+}
+
 fn gap_end(name: [u8], start: Int) -> Int {
   require 0 <= start <= name.size
   claim start <= result <= name.size and not is_gap_at(name, result)
@@ -141,26 +157,37 @@ fn gap_kind(name: [u8], start: Int, end: Int) -> u8 {
   }
 }
 
-// A number is written as a mark for each significant digit, an end mark, and then those digits. So
-// its length decides before its digits do, and no length is too long to write. The marks rise in
-// this order, which puts a longer negative number first and a longer positive one last.
+// A number's whole part is written as a mark for each significant digit, an end mark, and then
+// those digits. So its length decides before its digits do, and no length is too long to write. The
+// marks rise in this order, which puts a longer negative number first and a longer positive one
+// last.
 const negative_mark: u8 = 0
 const negative_end: u8 = 1
 const positive_end: u8 = 2
 const positive_mark: u8 = 3
 
-fn add_number(edit key: List<u8>, digits: [u8], is_negative: Bool) {
-  claim key == old key + number_key(unpadded(digits), is_negative)
+// Its fraction follows, even if it's empty, and ends with a byte that's nearer to zero than any
+// digit is. So what follows a number in its name is never compared with another number's digits.
+const negative_fraction_end: u8 = 255
+const positive_fraction_end: u8 = 0
 
-  significant = without_padding(digits)
-  if is_negative and not significant.is_empty() {
-    key.grow_by(significant.size, negative_mark)
+fn add_number(edit key: List<u8>, digits: [u8], decimals: [u8], has_minus: Bool) {
+  claim key == old key + number_key(unpadded(digits), has_minus)
+
+  whole = without_padding(digits)
+  fraction = without_trailing_zeros(decimals)
+  if has_minus and not (whole.is_empty() and fraction.is_empty()) {
+    key.grow_by(whole.size, negative_mark)
     key.push(negative_end)
-    key.extend(significant.map(digit => 255 - digit))
+    key.extend(whole.map(digit => 255 - digit))
+    key.extend(fraction.map(digit => 255 - digit))
+    key.push(negative_fraction_end)
   } else {
-    key.grow_by(significant.size, positive_mark)
+    key.grow_by(whole.size, positive_mark)
     key.push(positive_end)
-    key.extend(significant)
+    key.extend(whole)
+    key.extend(fraction)
+    key.push(positive_fraction_end)
   }
 }
 
@@ -171,4 +198,11 @@ fn without_padding(digits: [u8]) -> [u8] {
   while start < digits.size and digits[start] == '0' { start += 1 }
 
   digits[start..]
+}
+
+fn without_trailing_zeros(digits: [u8]) -> [u8] {
+  var end = digits.size
+  while end > 0 and digits[end - 1] == '0' { end -= 1 }
+
+  digits[..end]
 }

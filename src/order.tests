@@ -3,9 +3,16 @@ import ./legacy { Legacy }
 import ./new_model
 import ./samples { Fragment, spelled }
 
-fn name(text: Str) -> Name { Name(copy text.bytes, Reading { ranking: Legacy.ranking() }) }
+fn name(text: Str, is_decimal: Bool = false) -> Name {
+  Name(copy text.bytes, Reading { ranking: Legacy.ranking(), is_decimal })
+}
 
 fn rises(texts: [Str]) -> Bool { texts.map(text => name(text)).is_sorted() }
+fn rises_with_decimals(texts: [Str]) -> Bool { texts.map(text => name(text, true)).is_sorted() }
+
+fn sorted_texts(texts: [Text], is_decimal: Bool) -> List<Text> {
+  in_new_order(texts.map(text => name(text, is_decimal))).map(found => found.bytes.utf8_lossy())
+}
 
 test "numbers go by value, whatever their length and padding" {
   expect rises(["item", "item 0", "item 2", "item 010", "item 11", "item 0099", "item 100"])
@@ -81,9 +88,9 @@ test "a point starts an extension before each letter, and before no other charac
 }
 
 // Whether it starts with `folder`, or with another that reads like it. `folder` ends with a slash.
-fn is_in_folder(path: Str, folder: Str) -> Bool {
+fn is_in_folder(path: Str, folder: Str, is_decimal: Bool) -> Bool {
   for at, byte in path.bytes {
-    if byte == '/' and new_model.read_alike(path[..at + 1], folder) { return true }
+    if byte == '/' and new_model.read_alike(path[..at + 1], folder, is_decimal) { return true }
   }
 
   false
@@ -97,10 +104,11 @@ test "nothing from outside a folder comes between two of its files" (
   stem = spelled(start)
   folder = "{stem}/"
   paths = files.map(file => folder + spelled(file)) + endings.map(end => stem + spelled(end))
-  sorted = in_new_order(paths.map(path => name(path))).map(found => found.bytes.utf8_lossy())
+  is_decimal = each(false, true)
+  sorted = sorted_texts(paths, is_decimal)
   first = sorted.find_where(path => path.starts_with(folder)) else return
   last = sorted.find_last_where(path => path.starts_with(folder)) else return
-  for path in sorted[first..last] { expect is_in_folder(path, folder) }
+  for path in sorted[first..last] { expect is_in_folder(path, folder, is_decimal) }
 }
 
 test "a sign counts only where a number could begin a word" {
@@ -156,25 +164,94 @@ test "other characters rank as the old code ranks them" {
 test "the order matches the model" (head: List<Fragment>, a: List<Fragment>, b: List<Fragment>) {
   left = spelled(head + a)
   right = spelled(head + b)
-  expect (name(left) < name(right)) == new_model.precedes(left, right)
+  is_decimal = each(false, true)
+  expect (name(left, is_decimal) < name(right, is_decimal))
+    == new_model.precedes(left, right, is_decimal)
 }
 
-test "every short name has the place that the model gives it" {
-  alphabet = ["a", "é", "2", " ", "\t", "-", "_", ".", "/", "(", "\x01"]
+fn expect_the_model_order(alphabet: [Str], max_size: Int, is_decimal: Bool) {
   var texts: List<Text> = [""], longest: List<Text> = [""]
-  for _ in 0..4 {
+  for _ in 0..max_size {
     longest = longest.flat_map(text => alphabet.map(last => "{text}{last}"))
     texts.extend(longest)
   }
 
-  sorted = in_new_order(texts.map(text => name(text))).map(found => found.bytes.utf8_lossy())
-  for at in 1..sorted.size { expect new_model.precedes(sorted[at - 1], sorted[at]) }
+  sorted = sorted_texts(texts, is_decimal)
+  for at in 1..sorted.size {
+    expect new_model.precedes(sorted[at - 1], sorted[at], is_decimal)
+  }
+}
+
+test "every short name has the place that the model gives it" {
+  alphabet = ["a", "é", "2", " ", "\t", "-", "_", ".", "/", "(", "\x01"]
+  expect_the_model_order(alphabet, 4, each(false, true))
+}
+
+test "every short measurement and version has the place that the model gives it" {
+  expect_the_model_order(["0", "1", "9", ".", "-"], 6, true)
+  expect_the_model_order(["0", "1", ".", "a"], 7, true)
 }
 
 test "a shuffled list sorts the same" (spellings: List<List<Fragment>>, seed: u64) {
-  var names = spellings.map(fragments => name(spelled(fragments)))
+  is_decimal = each(false, true)
+  var names = spellings.map(fragments => name(spelled(fragments), is_decimal))
   expected = in_new_order(names)
   var generator = random.new(seed)
   generator.shuffle(edit names)
   expect in_new_order(names) == expected
+}
+
+test "measurements go by their exact value, among whole numbers" {
+  expect rises_with_decimals(["-10", "-1.5", "-1.25", "-1", "-0.5", "-0.05", "0", "0.125", "+0.5"])
+  expect rises_with_decimals(["0.5", "1", "1.05", "1.25", "01.5", "9.99", "10"])
+  expect rises_with_decimals(["t -0.5", "t 0.125", "t-0.25", "t0.3", "t_0.5"])
+  zeros = "0".repeat(70_000)
+  expect rises_with_decimals(["-0.{zeros}1", "0", "0.{zeros}09", "0.{zeros}1", "0.{zeros}11"])
+  expect rises_with_decimals(["1{zeros}", "1{zeros}.25", "1{zeros}.5", "1{zeros}1.1"])
+}
+
+test "what follows a measurement is never taken for more of its digits" {
+  reading = Reading { ranking: Legacy.ranking(), is_decimal: true }
+  (low, high) = each(("1", "1.01"), ("1.5", "1.59"), ("-1.01", "-1"), ("-1.59", "-1.5"))
+  for byte in characters + concat([" /"]) {
+    expect Name(concat([low]) + [byte], reading) < Name(concat([high]) + [byte], reading)
+  }
+}
+
+test "zeros at a measurement's end don't count, so the rest and then the bytes decide" {
+  expect rises_with_decimals(["1.5", "1.50", "1.500 a", "1.5 b", "1.50 c"])
+  expect rises_with_decimals(["2", "2.0", "2.00", "2.0/z", "2.a", "2.0.b", "2.c", "2.0 a", "2 b"])
+  expect rises_with_decimals(["-0.01 z", "0 a", "-0.0 b", "+0.00 c", "-0 d"])
+}
+
+test "a decimal point needs a digit on each side, and a comma isn't one" {
+  expect rises_with_decimals([".5", ".25", "0.1", "5.", "5..5", "5. 25", "5.-30", "5.1"])
+  expect rises_with_decimals(["scan 2.jpg", "scan 2.25.jpg", "scan 2.5.jpg", "scan 3.jpg"])
+  expect rises_with_decimals(["3,5", "3,25", "3,000100.25", "3,100.5", "3.1"])
+  expect rises_with_decimals(["backup 2.25z", "backup 2.7z", "section 1.10", "section 1.9"])
+}
+
+test "three or more joined runs go piece by piece" {
+  expect rises_with_decimals(["0.75", "1.9.2", "1.9.10", "1.9.10.2", "1.9.10.11", "1.10.1", "2.5"])
+  expect rises_with_decimals(["2027.01.06", "2027.1.10", "2027.10.01"])
+  expect rises_with_decimals(["1.2.3..1.25", "1.2.3..1.5", "1.2.3-1.75"])
+}
+
+test "a version goes before the measurements that are above its first piece" {
+  expect rises_with_decimals(["1", "1.0", "1 8", "1.9.2", "1 10", "1 mm", "1.05", "1.10", "1.9"])
+}
+
+type Pieces = (Digit, Digit, Digit, List<Digit>)
+
+test "a version keeps its place among names that hold no measurement" (
+  pieces: Pieces,
+  others: List<List<Fragment>>,
+) {
+  version =
+    each("", "-", "v") + ([pieces.0, pieces.1, pieces.2] + pieces.3).map(n => "{n}").join(".")
+
+  // No point in these has a digit right after it.
+  endings = others.map(other => spelled(other).replace(".", ". "))
+  texts = endings + endings.map(end => "{version[..version.find_or_end('.')]}{end}") + [version]
+  expect sorted_texts(texts, true) == sorted_texts(texts, false)
 }

@@ -10,6 +10,8 @@ pub table Fragment | text: Str {
   half_wrap        | "2147483648"
   full_wrap        | "4294967296"
   huge             | "340282366920938463463374607431768211456"
+  half             | "0.5"
+  decimals         | ".250"
   minus            | "-"
   plus             | "+"
   space            | " "
