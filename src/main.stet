@@ -13,13 +13,20 @@ import ./report
 
 // Sorts item 2 before item 10. A FILE has one name on each line, and - is standard input.
 type Command =
-  | report(files: Files, Listing)       // list the pairs, the circles and the moves
-  | pairs(files: Files, Listing)        // list the pairs on which the old and the new order differ
-  | circles(files: Files, Listing)      // list the triples that the old code orders in a circle
-  | moves(files: Files)                 // list the fewest items to move in each list
-  | steps(files: Files, plans.Options)  // list those moves as steps to make one at a time
-  | replay(Replay)                      // make a plan's steps on a list, and print the result
-  | sort(file: cli.FileOrDash)          // print a list in the new order
+  // list the pairs, the circles and the moves
+  | report(files: Files, Listing, Ordering)
+  // list the pairs on which the old and the new order differ
+  | pairs(files: Files, Listing, Ordering)
+  // list the triples that the old code orders in a circle
+  | circles(files: Files, Listing, Ordering)
+  // list the fewest items to move in each list
+  | moves(files: Files, Ordering)
+  // list those moves as steps to make one at a time
+  | steps(files: Files, plans.Options, Ordering)
+  // make a plan's steps on a list, and print the result
+  | replay(Replay)
+  // print a list in the new order
+  | sort(file: cli.FileOrDash, Ordering)
 
 type Files = List<cli.FileOrDash>
   where it.size > 0 and it.count(file => file.file() is none) <= 1,
@@ -29,19 +36,24 @@ data Listing {
   show: Size?,  // list only the first N pairs and circles, and count the rest
 }
 
+data Ordering {
+  decimal: Bool,  // read digits, a point and digits as one number, so 1.25 is before 1.5
+}
+
 data Replay { plan: cli.FileOrDash, file: cli.FileOrDash }
   where plan.file() is not none or file.file() is not none, "only one of PLAN and FILE can be -"
 
 Command is cli.Cli
 Replay is cli.Cli { plan as "PLAN", file as "FILE" }
+Ordering is cli.Cli
 Listing is cli.Cli { show as "--show N" }
 
 type Section = pairs | circles | moves
 
 type BadInput { message: LogLine }
 
-fn read_list(file: cli.FileOrDash) -> List<Name> {
-  reading = Reading { ranking: Legacy.ranking() }
+fn read_list(file: cli.FileOrDash, ordering: Ordering) -> List<Name> {
+  reading = Reading { ranking: Legacy.ranking(), is_decimal: ordering.decimal }
   lists.read_names(io.reader_or_stdin(file.path()), reading) catch e {
     fail match e {
       io.Error(problem) => BadInput { message: "{problem}" }
@@ -54,12 +66,14 @@ fn read_list(file: cli.FileOrDash) -> List<Name> {
 
 spec fn as_lines(names: [Name]) -> [u8] { names.flat_map(name => name.bytes + ['\n']) }
 
-fn print_sorted(file: cli.FileOrDash) {
+fn print_sorted(file: cli.FileOrDash, ordering: Ordering) {
   claim if succeeds {
-    any read_list(_) returned names { io.printed() == as_lines(order.in_new_order(names)) }
+    any read_list(_, given) returned names {
+      given == ordering and io.printed() == as_lines(order.in_new_order(names))
+    }
   }
 
-  print_names(order.in_new_order(read_list(file)))
+  print_names(order.in_new_order(read_list(file, ordering)))
 }
 
 fn print_names(names: [Name]) {
@@ -76,10 +90,12 @@ fn print_names(names: [Name]) {
 fn heading(file: cli.FileOrDash) -> Text { "list {quoted(system.raw_name_bytes(file.text()))}\n" }
 
 // Every list is read first, so that a bad file doesn't leave half a report.
-fn read_lists(files: Files) -> List<List<Name>> { files.map(file => read_list(file)) }
+fn read_lists(files: Files, ordering: Ordering) -> List<List<Name>> {
+  files.map(file => read_list(file, ordering))
+}
 
-fn print_report(files: Files, sections: [Section], limit: Size?) {
-  saved = read_lists(files)
+fn print_report(files: Files, sections: [Section], limit: Size?, ordering: Ordering) {
+  saved = read_lists(files, ordering)
   io.with_stdout(add => {
     for at, names in saved {
       add(heading(files[at]))
@@ -94,8 +110,8 @@ fn print_report(files: Files, sections: [Section], limit: Size?) {
   })
 }
 
-fn print_plans(files: Files, options: plans.Options) {
-  saved = read_lists(files)
+fn print_plans(files: Files, options: plans.Options, ordering: Ordering) {
+  saved = read_lists(files, ordering)
   io.with_stdout(add => {
     for at, names in saved {
       add(heading(files[at]))
@@ -111,7 +127,7 @@ fn read_plan(file: cli.FileOrDash) -> List<Line> {
 
 fn print_replayed(plan: cli.FileOrDash, file: cli.FileOrDash) {
   lines = read_plan(plan)
-  saved = read_list(file)
+  saved = read_list(file, Ordering { decimal: false })  // A replay never compares two names.
   names = replay.replayed(lines, saved) catch e {
     problem = system.unquoted_line(e.problem.message())
     fail BadInput { message: "{plan}: line {e.line_number}: {problem}" }
@@ -122,13 +138,13 @@ fn print_replayed(plan: cli.FileOrDash, file: cli.FileOrDash) {
 
 fn run(command: Command) {
   match command {
-    :report(files, listing) => print_report(files, Section.all, listing.show)
-    :pairs(files, listing) => print_report(files, [:pairs], listing.show)
-    :circles(files, listing) => print_report(files, [:circles], listing.show)
-    :moves(files) => print_report(files, [:moves], none)
-    :steps(files, options) => print_plans(files, options)
+    :report(files, listing, ordering) => print_report(files, Section.all, listing.show, ordering)
+    :pairs(files, listing, ordering) => print_report(files, [:pairs], listing.show, ordering)
+    :circles(files, listing, ordering) => print_report(files, [:circles], listing.show, ordering)
+    :moves(files, ordering) => print_report(files, [:moves], none, ordering)
+    :steps(files, options, ordering) => print_plans(files, options, ordering)
     :replay(files) => print_replayed(files.plan, files.file)
-    :sort(file) => print_sorted(file)
+    :sort(file, ordering) => print_sorted(file, ordering)
   }
 }
 

@@ -64,8 +64,12 @@ table Piece | text: Str {
 
 fn written(pieces: [Piece]) -> Text { pieces.map(piece => piece.text).join("") }
 
-fn sorted_text(input: Str) -> Text {
-  run = run_command("sort -", input: input)
+fn decimal_option(is_decimal: Bool) -> Str {
+  if is_decimal { " --decimal" } else { "" }
+}
+
+fn sorted_text(input: Str, is_decimal: Bool = false) -> Text {
+  run = run_command("sort -{decimal_option(is_decimal)}", input: input)
   expect run.exit_code == 0
   run.stdout
 }
@@ -133,9 +137,10 @@ fn expect_nothing_to_report(names: [Text]) {
 }
 
 // In these two lists, a | ends each line but the last.
-fn expect_sorted_as(saved: Str, sorted: Str) {
+fn expect_sorted_as(saved: Str, sorted: Str, is_decimal: Bool = false) {
   with_tool(() => {
-    expect sorted_text(saved.replace("|", "\n") + "\n") == sorted.replace("|", "\n") + "\n"
+    expect sorted_text(saved.replace("|", "\n") + "\n", is_decimal)
+      == sorted.replace("|", "\n") + "\n"
   })
 }
 
@@ -388,25 +393,27 @@ test "names that differ by a zero-width space can be told apart in a report" wit
   })
 }
 
-fn expect_what_the_models_say(names: [Text], limit: Size?) {
+fn expect_what_the_models_say(names: [Text], limit: Size?, is_decimal: Bool) {
   input = names.map(name => "{name}\n").join("")
-  sorted = report_model.sorted(names)
-  expect run_command("sort -", input: input)
+  sorted = report_model.sorted(names, is_decimal)
+  decimal = decimal_option(is_decimal)
+  expect run_command("sort -{decimal}", input: input)
     == CommandResult { stdout: sorted.map(name => "{name}\n").join("") }
 
   heading = "list \"-\"\n"
-  printed = run_command("moves -", input: input).stdout
+  printed = run_command("moves -{decimal}", input: input).stdout
   lines = printed.lines()
-  count = report_model.fewest_moves(names)
+  count = report_model.fewest_moves(names, is_decimal)
   expect lines.size == count + 2 and lines[count + 1] == "  items to move: {count} of {names.size}"
   expect report_model.after_moves(names, lines[1..count + 1]) == some(sorted)
 
-  show = if limit is some(most) { " --show {most}" } else { "" }
-  pairs = report_model.pairs(names, limit)
-  circles = report_model.circles(names, limit)
-  expect run_command("pairs -{show}", input: input) == CommandResult { stdout: heading + pairs }
-  expect run_command("circles -{show}", input: input) == CommandResult { stdout: heading + circles }
-  expect run_command("report -{show}", input: input)
+  options = if limit is some(most) { "{decimal} --show {most}" } else { "{decimal}" }
+  pairs = report_model.pairs(names, limit, is_decimal)
+  circles = report_model.circles(names, limit, is_decimal)
+  expect run_command("pairs -{options}", input: input) == CommandResult { stdout: heading + pairs }
+  expect run_command("circles -{options}", input: input)
+    == CommandResult { stdout: heading + circles }
+  expect run_command("report -{options}", input: input)
     == CommandResult { stdout: heading + pairs + circles + printed.trim_prefix(heading) }
 }
 
@@ -418,7 +425,17 @@ test "every command prints what the models say" (spellings: ShortList, limit: Sm
   // These make circles among themselves, and with many of the generated names.
   circular: List<Text> = ["010", "5", "3000000000", "02", "1500000000"]
   names = spellings.map(fragments => spelled(fragments)) + circular
-  with_tool(() => expect_what_the_models_say(names, limit))
+  with_tool(() => expect_what_the_models_say(names, limit, false))
+}
+
+test "with --decimal, every command prints what the models say" (
+  spellings: ShortList,
+  limit: SmallLimit?,
+) with scenarios {
+  // The old code has the first three in a circle, and --decimal changes which of them is first.
+  measurements: List<Text> = ["0.02", "0.5", "0.010", "-0.50", "0.5.2"]
+  names = spellings.map(fragments => spelled(fragments)) + measurements
+  with_tool(() => expect_what_the_models_say(names, limit, true))
 }
 
 const mix: Str = "track 10\ntrack 2\ntrack 3\ntrack 1\n"
@@ -659,25 +676,35 @@ fn short_names(spellings: [Fragment?]) -> List<Text> {
   spellings.map(fragment => if fragment is some(one) { spelled([one]) } else { "" })
 }
 
+fn expect_the_model_steps(names: [Text], has_blocks: Bool, is_decimal: Bool) {
+  sorted = report_model.sorted(names, is_decimal)
+  saved = names.map(name => "{name}\n").join("")
+  decimal = decimal_option(is_decimal)
+  command = if has_blocks { "steps - --blocks{decimal}" } else { "steps -{decimal}" }
+  moves = steps_model.moves_in(run_command("moves -{decimal}", input: saved).stdout)
+  forward = steps_model.steps_for(names.size, moves, has_blocks)
+  back = forward.reversed().map(step => Step { from: step.to, count: step.count, to: step.from })
+  plan = steps_model.worded(names, forward).0.join("")
+  undo = steps_model.worded(sorted, back).0.join("")
+  expect run_command(command, input: saved) == CommandResult { stdout: plan }
+  expect run_command("{command} --undo", input: saved) == CommandResult { stdout: undo }
+  expect run_replay(plan, saved) == CommandResult { stdout: sorted_text(saved, is_decimal) }
+  expect run_replay(undo, sorted_text(saved, is_decimal)) == CommandResult { stdout: saved }
+}
+
 test "steps words the model's steps, and replay follows them there and back" (
   spellings: Spellings,
   has_blocks: Bool,
 ) with scenarios {
-  names = short_names(spellings)
-  sorted = report_model.sorted(names)
-  saved = names.map(name => "{name}\n").join("")
-  command = if has_blocks { "steps - --blocks" } else { "steps -" }
-  with_tool(() => {
-    moves = steps_model.moves_in(run_command("moves -", input: saved).stdout)
-    forward = steps_model.steps_for(names.size, moves, has_blocks)
-    back = forward.reversed().map(step => Step { from: step.to, count: step.count, to: step.from })
-    plan = steps_model.worded(names, forward).0.join("")
-    undo = steps_model.worded(sorted, back).0.join("")
-    expect run_command(command, input: saved) == CommandResult { stdout: plan }
-    expect run_command("{command} --undo", input: saved) == CommandResult { stdout: undo }
-    expect run_replay(plan, saved) == CommandResult { stdout: sorted_text(saved) }
-    expect run_replay(undo, sorted_text(saved)) == CommandResult { stdout: saved }
-  })
+  with_tool(() => expect_the_model_steps(short_names(spellings), has_blocks, false))
+}
+
+test "with --decimal, the steps lead to what sort prints, and back" (
+  spellings: Spellings,
+  has_blocks: Bool,
+) with scenarios {
+  names = short_names(spellings).map(end => "1.{end}")
+  with_tool(() => expect_the_model_steps(names, has_blocks, true))
 }
 
 type Drags = List<(u8, u8, u8)> where it.size <= 6
@@ -698,6 +725,92 @@ test "replay makes any steps that fit, cut short after any line" (
       expect run_replay(lines[..kept].join(""), stages[0])
         == CommandResult { stdout: stages[min(kept - 1, made.size)] }
     }
+  })
+}
+
+test "--decimal sorts drills by their size" with scenarios {
+  expect_sorted_as(
+    "drill 1.25 mm|drill 01.5 mm|drill 9.99 mm|drill1.05 mm|drill 1 mm|drill 0.05 mm|drill 10 mm|"
+      + "drill 0.125 mm|drill 0.5 mm",
+    "drill 0.05 mm|drill 0.125 mm|drill 0.5 mm|drill 1 mm|drill1.05 mm|drill 1.25 mm|drill 01.5 mm|"
+      + "drill 9.99 mm|drill 10 mm",
+    is_decimal: true,
+  )
+}
+
+test "without --decimal, a point still divides two numbers" with scenarios {
+  expect_sorted_as("0.125 mm|0.5 mm|1 mm|1.25 mm|1.5 mm", "0.5 mm|0.125 mm|1.5 mm|1.25 mm|1 mm")
+}
+
+test "--decimal reads a measurement's sign, and not the zeros at its end" with scenarios {
+  expect_sorted_as(
+    "t 1.50 a|t -0.5|t 0.00 c|t 2.0|t 1.5 b|t-0.25|t +0.5|t 0 a|t -1|t -0.0 b|t 2|t -1.25|t -1.5|"
+      + "t 2.00",
+    "t -1.5|t -1.25|t -1|t -0.5|t 0 a|t -0.0 b|t 0.00 c|t-0.25|t +0.5|t 1.50 a|t 1.5 b|t 2|t 2.0|"
+      + "t 2.00",
+    is_decimal: true,
+  )
+}
+
+test "--decimal is exact, however many digits there are" with scenarios {
+  expect_sorted_as(
+    "0.0999999999999999999999999 z|0.1000000000000000000000001 x|18446744073709551616.25|"
+      + "18446744073709551617|18446744073709551616.5|0.1 y",
+    "0.0999999999999999999999999 z|0.1 y|0.1000000000000000000000001 x|18446744073709551616.25|"
+      + "18446744073709551616.5|18446744073709551617",
+    is_decimal: true,
+  )
+}
+
+test "--decimal leaves versions, dates, commas and lone points alone" with scenarios {
+  expect_sorted_as(
+    "scan 2027.1.10|scan 1.10.1|scan .5|scan 2027.01.06|scan 2.5.jpg|scan 0.75|scan 5.|scan 3,25|"
+      + "scan 3,5|scan 1.9.2|scan 2.25.jpg|scan 2.jpg",
+    "scan 0.75|scan 1.9.2|scan 1.10.1|scan 2.jpg|scan 2.25.jpg|scan 2.5.jpg|scan 3,5|scan 3,25|"
+      + "scan .5|scan 5.|scan 2027.01.06|scan 2027.1.10",
+    is_decimal: true,
+  )
+}
+
+test "report --decimal sets the old code's verdicts against that order" with scenarios {
+  expected = """
+    list "drills"
+      "0.125 mm" < "0.5 mm", but the old code reverses them
+      "0.125 mm" < "0.75 mm", but the old code reverses them
+      pairs that differ: 2 of 6
+      circles: 0
+      move "0.125 mm" from line 3 to line 1
+      items to move: 1 of 4
+
+    """
+  with_tool(() => {
+    scenarios.write_file("drills", "0.5 mm\n0.75 mm\n0.125 mm\n1 mm\n")
+    expect run_command("report drills --decimal") == CommandResult { stdout: expected }
+  })
+}
+
+const bottles: Str = "0.5 l\n0.6 l\n0.7 l\n0.25 l\n0.33 l\n1 l\n"
+
+test "steps --undo --decimal leads back from that order" with scenarios {
+  expected = """
+    list "bottles"
+      step 1: move "0.25 l" and the next 1 from line 1 to line 4, after "0.7 l"
+      steps: 1, items to move: 2 of 6
+
+    """
+  with_tool(() => {
+    scenarios.write_file("bottles", bottles)
+    expect run_command("steps bottles --decimal --blocks --undo")
+      == CommandResult { stdout: expected }
+  })
+}
+
+test "replay refuses --decimal, like any unknown option" with scenarios {
+  with_tool(() => {
+    scenarios.write_file("plan", "list \"bottles\"\n")
+    scenarios.write_file("bottles", bottles)
+    expect run_command("replay --decimal plan bottles")
+      == CommandResult { exit_code: 2, stderr: "twoten: unknown option --decimal (see --help)\n" }
   })
 }
 

@@ -3,13 +3,15 @@
 import ./new_model
 import ./old_model
 
-pub fn sorted(names: [Text]) -> List<Text> {
+pub fn sorted(names: [Text], is_decimal: Bool) -> List<Text> {
   var list = copy names
-  list.sort_with((a, b) => new_model.precedes(a, b))
+  list.sort_with((a, b) => new_model.precedes(a, b, is_decimal))
   list
 }
 
-fn distinct(names: [Text]) -> List<Text> { sorted(Set.of(names).keys()) }
+fn distinct(names: [Text], is_decimal: Bool) -> List<Text> {
+  sorted(Set.of(names).keys(), is_decimal)
+}
 
 fn section(findings: [Text], totals: Str, limit: Size?) -> Text {
   shown = findings.first_items(limit else findings.size)
@@ -17,8 +19,8 @@ fn section(findings: [Text], totals: Str, limit: Size?) -> Text {
   shown.map(line => "  {line}\n").join("") + "  {totals}{rest}\n"
 }
 
-pub fn pairs(saved: [Text], limit: Size?) -> Text {
-  names = distinct(saved)
+pub fn pairs(saved: [Text], limit: Size?, is_decimal: Bool) -> Text {
+  names = distinct(saved, is_decimal)
   var findings = List<Text>(), count = 0
   for at, a in names {
     for b in names[at + 1..] {
@@ -38,8 +40,8 @@ pub fn pairs(saved: [Text], limit: Size?) -> Text {
 
 fn was_before(a: Str, b: Str) -> Bool { old_model.verdict(a, b) == :before }
 
-pub fn circles(saved: [Text], limit: Size?) -> Text {
-  names = distinct(saved)
+pub fn circles(saved: [Text], limit: Size?, is_decimal: Bool) -> Text {
+  names = distinct(saved, is_decimal)
   var findings = List<Text>()
   for at, a in names {
     for c in names[at + 1..] {
@@ -54,13 +56,15 @@ pub fn circles(saved: [Text], limit: Size?) -> Text {
   section(findings, "circles: {findings.size}", limit)
 }
 
-pub fn fewest_moves(names: [Text]) -> Int {
+pub fn fewest_moves(names: [Text], is_decimal: Bool) -> Int {
   // longest[at] is the size of the longest sorted subsequence that ends at `at`.
   var longest = List<Int>()
   for at, name in names {
     var size = 1
     for earlier in 0..at {
-      if not new_model.precedes(name, names[earlier]) { size = max(size, longest[earlier] + 1) }
+      if not new_model.precedes(name, names[earlier], is_decimal) {
+        size = max(size, longest[earlier] + 1)
+      }
     }
 
     longest.push(size)
