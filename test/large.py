@@ -51,6 +51,19 @@ gap = " ._\t" * 2_500_000
 gaps = ["a" + gap + "/z", "a" + gap + ".y", "a" + gap + "x", " \t" * 5_000_000 + "b", "c"]
 assert run(["sort"], gaps[::-1]) == gaps
 
+# Measurements with ten million digits on either side of the point, and a version with as many bytes.
+zeros = "0" * 10_000_000
+version = "1." * 5_000_000 + "1"
+sizes = [f"-0.{zeros}1", f"-0.{zeros}", f"0.{zeros}09", f"0.{zeros}1", version, "1.01"]
+sizes += [f"1{zeros}", f"1{zeros}.{zeros}25", f"1{zeros}.{zeros}5"]
+assert run(["sort", "--decimal"], sizes[::-1]) == sizes
+
+# A million measurements, with up to three decimal places.
+ordered = [f"{number / 1000:g} mm" for number in range(-500_000, 500_000)]
+shuffled = random.sample(ordered, len(ordered))
+assert run(["sort", "--decimal"], shuffled) == ordered
+assert after_moves(shuffled, run(["moves", "--decimal"], shuffled)) == ordered
+
 # These are evenly spaced round the 32-bit wrap, so the old code puts each before the next `half`
 # of them, going round. A triple is then a circle unless one of its names is before both others.
 half = 2500
