@@ -21,7 +21,7 @@ proof fn files_start_with_their_folder(folder: [u8], name: [u8], end: Int, readi
   claim parts(folder, reading).is_prefix_of(parts_until(name, end, reading))
 
   if is_digit_at(name, end - 1) {
-    files_start_with_their_folder(folder, name, digits_start(name, end), reading)
+    files_start_with_their_folder(folder, name, number_start(name, end, reading), reading)
   } else if not is_gap_at(name, end - 1) {
     files_start_with_their_folder(folder, name, end - 1, reading)
   } else if gap_start(name, end) >= folder.size {
@@ -31,12 +31,13 @@ proof fn files_start_with_their_folder(folder: [u8], name: [u8], end: Int, readi
   }
 }
 
-// Whether each part's rank tells if it's a number, a gap or neither. Of two such parts that differ,
-// one is lower.
+// Whether each part's rank tells if it's a number, a gap or neither, and each number is in its
+// shortest form. Of two such parts that differ, one is lower.
 spec fn are_told_apart(list: [Part], reading: Reading) -> Bool {
   every at in 0..list.size {
     (list[at].rank == reading.ranking['0']) == (list[at].number is not none)
       and (list[at].rank == reading.ranking[' ']) == (list[at].gap is not none)
+      and if list[at].number is some(number) { is_shortest(number) }
   }
 }
 
@@ -47,7 +48,7 @@ proof fn parts_are_told_apart(name: [u8], end: Int, reading: Reading) {
   claim are_told_apart(parts_until(name, end, reading), reading)
 
   if is_digit_at(name, end - 1) {
-    parts_are_told_apart(name, digits_start(name, end), reading)
+    parts_are_told_apart(name, number_start(name, end, reading), reading)
   } else if is_gap_at(name, end - 1) {
     parts_are_told_apart(name, gap_start(name, end), reading)
   } else if end > 0 {
@@ -78,6 +79,8 @@ proof fn middle_shares_the_start(
       keys_go_by_parts(middle, first, at)
     } else if is_lower_part(last[at], middle[at]) {
       keys_go_by_parts(last, middle, at)
+    } else if middle[at].number is some(x) and first[at].number is some(y) {
+      shortest_numbers_are_told_apart(x, y)
     }
   }
 }
@@ -90,7 +93,7 @@ proof fn a_folder_gap_ends_a_folder(name: [u8], end: Int, list: [Part], reading:
   claim is_in_folder_like(name, list, reading)
 
   if is_digit_at(name, end - 1) {
-    a_folder_gap_ends_a_folder(name, digits_start(name, end), list, reading)
+    a_folder_gap_ends_a_folder(name, number_start(name, end, reading), list, reading)
   } else if not is_gap_at(name, end - 1) {
     a_folder_gap_ends_a_folder(name, end - 1, list, reading)
   } else if list.size <= parts_until(name, gap_start(name, end), reading).size {

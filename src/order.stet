@@ -1,7 +1,7 @@
 // The new order. Each name gets a key, and names compare as their keys' bytes do, so there can be
 // no circles. A key has a part for each number, each gap (a run of separators) and each other
 // character.
-part order_rules, order_proofs, folder_proofs
+part order_rules, order_proofs, fraction_proofs, folder_proofs
 
 import ./legacy { CName, Ranking }
 
@@ -74,7 +74,7 @@ fn sort_key(name: [u8], reading: Reading) -> List<u8> {
 
   var key = List<u8>(), at = 0
   while at < name.size {
-    invariant is_boundary(name, at) and key == key_of(parts_until(name, at, reading))
+    invariant is_boundary(name, at, reading) and key == key_of(parts_until(name, at, reading))
 
     if name[at].is_digit() {
       point = digits_end(name, at)
@@ -83,7 +83,8 @@ fn sort_key(name: [u8], reading: Reading) -> List<u8> {
       has_minus = at > 0 and name[at - 1] == '-' and is_sign(name, at - 1)
       key.push(reading.ranking['0'])
       add_number(edit key, name[at..point], decimals, has_minus)
-      proof number_adds_its_key(name, at, end, reading)
+      prove point == digits_stop(name, at)
+      proof number_adds_its_key(name, at, reading)
       at = end
     } else if is_in_gap(name, at) {
       end = gap_end(name, at)
@@ -107,6 +108,7 @@ fn sort_key(name: [u8], reading: Reading) -> List<u8> {
 
 fn digits_end(name: [u8], start: Int) -> Int {
   require 0 <= start <= name.size
+  claim result == digits_stop(name, start)
   claim start <= result <= name.size and (result == name.size or not name[result].is_digit())
   claim every at in start..result { name[at].is_digit() }
 
@@ -172,7 +174,7 @@ const negative_fraction_end: u8 = 255
 const positive_fraction_end: u8 = 0
 
 fn add_number(edit key: List<u8>, digits: [u8], decimals: [u8], has_minus: Bool) {
-  claim key == old key + number_key(unpadded(digits), has_minus)
+  claim key == old key + spelled_key(unpadded(digits), trimmed(decimals), has_minus)
 
   whole = without_padding(digits)
   fraction = without_trailing_zeros(decimals)
@@ -201,6 +203,8 @@ fn without_padding(digits: [u8]) -> [u8] {
 }
 
 fn without_trailing_zeros(digits: [u8]) -> [u8] {
+  claim result == trimmed(digits)
+
   var end = digits.size
   while end > 0 and digits[end - 1] == '0' { end -= 1 }
 

@@ -10,10 +10,12 @@ spec fn is_unpadded(digits: [u8]) -> Bool {
   are_digits(digits) and (digits.size == 0 or digits[0] != '0')
 }
 
-// Whether `at` is a position that isn't inside a run of digits or a gap.
-spec fn is_boundary(name: [u8], at: Int) -> Bool {
+// Whether `at` is a position that isn't inside a number or a gap.
+spec fn is_boundary(name: [u8], at: Int, reading: Reading) -> Bool {
   0 <= at <= name.size
     and not (is_digit_at(name, at - 1) and is_digit_at(name, at))
+    and not is_point_at(name, at - 1, reading)
+    and not is_point_at(name, at, reading)
     and not (is_gap_at(name, at - 1) and is_gap_at(name, at))
 }
 
@@ -23,12 +25,25 @@ spec fn unpadded(digits: [u8]) -> [u8] {
   if digits.size > 0 and digits[0] == '0' { unpadded(digits[1..]) } else { digits }
 }
 
-spec fn number_key(digits: [u8], is_negative: Bool) -> [u8] {
-  if is_negative and digits.size > 0 {
+spec fn whole_key(digits: [u8], is_negative: Bool) -> [u8] {
+  if is_negative {
     repeated_byte(negative_mark, digits.size) + [negative_end] + digits.map(digit => 255 - digit)
   } else {
     repeated_byte(positive_mark, digits.size) + [positive_end] + digits
   }
+}
+
+spec fn fraction_key(digits: [u8], is_negative: Bool) -> [u8] {
+  if is_negative {
+    digits.map(digit => 255 - digit) + [negative_fraction_end]
+  } else {
+    digits + [positive_fraction_end]
+  }
+}
+
+spec fn spelled_key(whole: [u8], fraction: [u8], has_minus: Bool) -> [u8] {
+  is_negative = has_minus and whole.size + fraction.size > 0
+  whole_key(whole, is_negative) + fraction_key(fraction, is_negative)
 }
 
 // A number's digits with no padding, so zero has none.
@@ -39,8 +54,9 @@ spec fn digits_of(number: Int) -> [u8] {
   if number <= 0 { [] } else { digits_of(number / 10) + [u8('0' + number % 10)] }
 }
 
-spec fn value_key(value: Int) -> [u8] {
-  if value < 0 { number_key(digits_of(-value), true) } else { number_key(digits_of(value), false) }
+spec fn value_key(number: Number) -> [u8] {
+  whole_key(digits_of(number.whole), number.has_minus)
+    + fraction_key(number.decimals, number.has_minus)
 }
 
 spec fn gap_key(gap: Gap) -> u8 {
@@ -66,16 +82,41 @@ spec fn key_of(list: [Part]) -> [u8] {
   }
 }
 
-proof fn number_adds_its_key(name: [u8], start: Int, end: Int, reading: Reading) {
-  require is_number_at(name, start, end)
+proof fn number_is_one_part(name: [u8], start: Int, reading: Reading) {
+  require starts_number(name, start, reading)
 
-  claim key_of(parts_until(name, end, reading))
+  claim is_boundary(name, number_end(name, start, reading), reading)
+  claim parts_until(name, number_end(name, start, reading), reading)
+    == parts_until(name, start, reading)
+      + [Part { rank: reading.ranking['0'], number: shortest(number_at(name, start, reading)) }]
+
+  point = digits_stop(name, start)
+  end = number_end(name, start, reading)
+  prove digits_start(name, point) == start
+  if point < end { prove digits_start(name, end) == point + 1 }
+  prove number_start(name, end, reading) == start
+}
+
+proof fn number_adds_its_key(name: [u8], start: Int, reading: Reading) {
+  require starts_number(name, start, reading)
+
+  claim is_boundary(name, number_end(name, start, reading), reading)
+  claim key_of(parts_until(name, number_end(name, start, reading), reading))
     == key_of(parts_until(name, start, reading))
       + [reading.ranking['0']]
-      + number_key(unpadded(name[start..end]), has_minus_before(name, start))
+      + spelled_key(
+        unpadded(name[start..digits_stop(name, start)]),
+        trimmed(number_at(name, start, reading).decimals),
+        has_minus_before(name, start),
+      )
 
-  padding_adds_nothing(name[start..end])
-  value_has_one_spelling(unpadded(name[start..end]))
+  whole = name[start..digits_stop(name, start)]
+  number = number_at(name, start, reading)
+  number_is_one_part(name, start, reading)
+  padding_adds_nothing(whole)
+  value_has_one_spelling(unpadded(whole))
+  prove value_key(shortest(number))
+    == spelled_key(unpadded(whole), trimmed(number.decimals), number.has_minus)
 }
 
 proof fn gap_adds_its_key(name: [u8], start: Int, end: Int, reading: Reading) {
@@ -118,14 +159,14 @@ proof fn key_only_grows(list: [Part], count: Int) {
 }
 
 proof fn parts_only_grow(name: [u8], at: Int, end: Int, reading: Reading) {
-  require is_boundary(name, at), at <= end <= name.size
+  require is_boundary(name, at, reading), at <= end <= name.size
   decreases end
 
   claim parts_until(name, at, reading).is_prefix_of(parts_until(name, end, reading))
 
   if at < end {
     if is_digit_at(name, end - 1) {
-      parts_only_grow(name, at, digits_start(name, end), reading)
+      parts_only_grow(name, at, number_start(name, end, reading), reading)
     } else if is_gap_at(name, end - 1) {
       parts_only_grow(name, at, gap_start(name, end), reading)
     } else {
@@ -134,16 +175,39 @@ proof fn parts_only_grow(name: [u8], at: Int, end: Int, reading: Reading) {
   }
 }
 
+proof fn same_start_has_same_number(a: [u8], b: [u8], end: Int, reading: Reading) {
+  require 0 <= end <= a.size, end <= b.size, every at in 0..end { a[at] == b[at] }
+  require is_digit_at(a, end - 1), is_joint_at(a, end) == is_joint_at(b, end)
+  require is_boundary(a, end, reading), is_boundary(b, end, reading)
+
+  spec start = number_start(a, end, reading)
+  claim number_start(b, end, reading) == start
+  claim starts_number(a, start, reading) and starts_number(b, start, reading)
+  claim number_at(a, start, reading) == number_at(b, start, reading)
+
+  run = digits_start(a, end)
+  prove digits_start(b, end) == run
+  prove digits_stop(a, run) == end and digits_stop(b, run) == end
+  prove digits_start(b, run - 1) == digits_start(a, run - 1)
+  prove is_point_at(a, run - 1, reading) == is_point_at(b, run - 1, reading)
+  if start < run {
+    prove digits_stop(a, start) == run - 1 and digits_stop(b, start) == run - 1
+  }
+}
+
 proof fn same_start_has_same_parts(a: [u8], b: [u8], end: Int, reading: Reading) {
   require 0 <= end <= a.size, end <= b.size, every at in 0..end { a[at] == b[at] }
   require is_digit_at(a, end) == is_digit_at(b, end)
   require is_letter_at(a, end) == is_letter_at(b, end)
+  require is_joint_at(a, end) == is_joint_at(b, end)
+  require is_boundary(a, end, reading), is_boundary(b, end, reading)
   decreases end
 
   claim parts_until(a, end, reading) == parts_until(b, end, reading)
 
   if is_digit_at(a, end - 1) {
-    start = digits_start(a, end)
+    start = number_start(a, end, reading)
+    same_start_has_same_number(a, b, end, reading)
     same_start_has_same_parts(a, b, start, reading)
   } else if is_gap_at(a, end - 1) {
     start = gap_start(a, end)
@@ -160,7 +224,7 @@ proof fn a_space_is_always_read(word: [u8], name: [u8], start: Int, reading: Rea
   require name[..start] == word or name[..start] == word + [' ']
 
   claim parts_until(name, start, reading) == parts(word, reading) + [gap_part(:plain, reading)]
-  claim not has_minus_before(name, start)
+  claim starts_number(name, start, reading) and not has_minus_before(name, start)
 
   same_start_has_same_parts(word, name, word.size - 1, reading)
   if start > word.size {
@@ -236,16 +300,16 @@ proof fn lower_digit_is_less(a: [u8], b: [u8], at: Int) {
   if at < last { lower_digit_is_less(a[..last], b[..last], at) }
 }
 
-// Where the keys of two numbers first differ.
+// Where the keys of two whole parts first differ.
 spec fn deciding_byte(a: [u8], b: [u8]) -> Int {
   if a.size != b.size { min(a.size, b.size) } else { a.size + 1 + shared_size(a, b, 0) }
 }
 
-proof fn number_keys_go_by_value(a: [u8], b: [u8]) {
+proof fn whole_keys_go_by_value(a: [u8], b: [u8]) {
   require is_unpadded(a), is_unpadded(b), value_of_digits(a, 10) < value_of_digits(b, 10)
 
-  claim is_lower_at(number_key(a, false), number_key(b, false), deciding_byte(a, b))
-  claim is_lower_at(number_key(b, true), number_key(a, true), deciding_byte(a, b))
+  claim is_lower_at(whole_key(a, false), whole_key(b, false), deciding_byte(a, b))
+  claim is_lower_at(whole_key(b, true), whole_key(a, true), deciding_byte(a, b))
 
   if b.size < a.size { shorter_is_less(b, a) }
   if a.size == b.size {
@@ -263,21 +327,6 @@ proof fn lower_part_decides(head: [u8], a: [u8], b: [u8], at: Int, a_key: [u8], 
   prove a_key[..head.size + at] == b_key[..head.size + at]
 
   less_past(a_key, b_key, head.size + at)
-}
-
-// Where the keys of two values first differ.
-spec fn deciding_value_byte(a: Int, b: Int) -> Int {
-  if a >= 0 { return deciding_byte(digits_of(a), digits_of(b)) }
-  if b < 0 { deciding_byte(digits_of(-b), digits_of(-a)) } else { 0 }
-}
-
-proof fn value_keys_go_by_value(a: Int, b: Int) {
-  require a < b
-
-  claim is_lower_at(value_key(a), value_key(b), deciding_value_byte(a, b))
-
-  if a >= 0 { number_keys_go_by_value(digits_of(a), digits_of(b)) }
-  if b < 0 { number_keys_go_by_value(digits_of(-b), digits_of(-a)) }
 }
 
 proof fn keys_go_by_parts(a: [Part], b: [Part], at: Int) {
@@ -307,7 +356,8 @@ proof fn keys_go_by_parts(a: [Part], b: [Part], at: Int) {
 }
 
 proof fn early_part_decides(a: [u8], a_end: Int, b: [u8], b_end: Int, reading: Reading) {
-  require is_boundary(a, a_end), is_boundary(b, b_end), parts_until(a, a_end, reading).size > 0
+  require is_boundary(a, a_end, reading), is_boundary(b, b_end, reading)
+  require parts_until(a, a_end, reading).size > 0
   require goes_first_at(
     parts_until(a, a_end, reading),
     parts_until(b, b_end, reading),

@@ -2,9 +2,13 @@
 // parts, and two names go by the first part in which they differ.
 part of order
 
-// A number, a gap or another character. A gap is a run of separators. A spec's Int has no limit, so
-// a number is exact at any length.
-spec data Part { rank: u8, number: Int? = none, gap: Gap? = none }
+// A number, a gap or another character. A gap is a run of separators.
+spec data Part { rank: u8, number: Number? = none, gap: Gap? = none }
+
+// `decimals` are the digits after the point. A spec's Int has no limit, so a number is exact at any
+// length.
+spec data Number { has_minus: Bool, whole: Int, decimals: [u8] }
+  where whole >= 0 and are_digits(decimals)
 
 // The kinds of gap, from the lowest.
 type Gap = folder | extension | plain
@@ -17,9 +21,9 @@ spec fn parts_until(name: [u8], end: Int, reading: Reading) -> [Part] {
 
   if not 0 < end <= name.size { return [] }
   if is_digit_at(name, end - 1) {
-    start = digits_start(name, end)
-    number = Part { rank: reading.ranking['0'], number: value_at(name, start, end) }
-    return parts_until(name, start, reading) + [number]
+    start = number_start(name, end, reading)
+    number = shortest(number_at(name, start, reading))
+    return parts_until(name, start, reading) + [Part { rank: reading.ranking['0'], number }]
   }
 
   if is_gap_at(name, end - 1) {
@@ -99,12 +103,42 @@ spec fn digits_start(name: [u8], end: Int) -> Int {
   if is_digit_at(name, end - 1) { digits_start(name, end - 1) } else { end }
 }
 
-// Whether name[start..end] is a whole run of digits.
-spec fn is_number_at(name: [u8], start: Int, end: Int) -> Bool {
-  0 <= start < end <= name.size
-    and (every at in start..end { '0' <= name[at] <= '9' })
-    and (start == 0 or not '0' <= name[start - 1] <= '9')
-    and (end == name.size or not '0' <= name[end] <= '9')
+// Where the digits that begin at `start` end.
+spec fn digits_stop(name: [u8], start: Int) -> Int {
+  decreases name.size - start
+  claim result >= start and (start > name.size or result <= name.size)
+  claim not is_digit_at(name, result) and every at in start..result { is_digit_at(name, at) }
+
+  if is_digit_at(name, start) { digits_stop(name, start + 1) } else { start }
+}
+
+// Whether a point joins two runs of digits there.
+spec fn is_joint_at(name: [u8], at: Int) -> Bool {
+  is_digit_at(name, at - 1) and is_digit_at(name, at + 1) and name[at] == '.'
+}
+
+// Whether that's a decimal point, which it isn't if either run is joined to a third.
+spec fn is_point_at(name: [u8], at: Int, reading: Reading) -> Bool {
+  reading.is_decimal
+    and is_joint_at(name, at)
+    and not is_joint_at(name, digits_start(name, at) - 1)
+    and not is_joint_at(name, digits_stop(name, at + 1))
+}
+
+// Where the number that ends at `end` begins.
+spec fn number_start(name: [u8], end: Int, reading: Reading) -> Int {
+  start = digits_start(name, end)
+  if is_point_at(name, start - 1, reading) { digits_start(name, start - 1) } else { start }
+}
+
+// Where the number that begins at `start` ends.
+spec fn number_end(name: [u8], start: Int, reading: Reading) -> Int {
+  end = digits_stop(name, start)
+  if is_point_at(name, end, reading) { digits_stop(name, end + 1) } else { end }
+}
+
+spec fn starts_number(name: [u8], at: Int, reading: Reading) -> Bool {
+  is_digit_at(name, at) and not is_digit_at(name, at - 1) and not is_point_at(name, at - 1, reading)
 }
 
 spec fn has_minus_before(name: [u8], start: Int) -> Bool {
@@ -113,16 +147,64 @@ spec fn has_minus_before(name: [u8], start: Int) -> Bool {
     and (start == 1 or name[start - 2] is ' ' | '\t' | '_' | '(' | '[' | '=')
 }
 
-spec fn value_at(name: [u8], start: Int, end: Int) -> Int {
-  require 0 <= start <= end <= name.size
+spec fn number_at(name: [u8], start: Int, reading: Reading) -> Number {
+  require 0 <= start <= name.size
 
-  magnitude = value_of_digits(name[start..end], 10)
-  if has_minus_before(name, start) { -magnitude } else { magnitude }
+  point = digits_stop(name, start)
+  end = number_end(name, start, reading)
+  Number {
+    has_minus: has_minus_before(name, start),
+    whole: value_of_digits(name[start..point], 10),
+    decimals: if point < end { name[point + 1..end] } else { [] },
+  }
+}
+
+// Zeros at a number's end don't count, and nor does a minus before zero.
+spec fn shortest(number: Number) -> Number {
+  decimals = trimmed(number.decimals)
+  is_zero = number.whole == 0 and decimals.size == 0
+  Number { has_minus: number.has_minus and not is_zero, whole: number.whole, decimals }
+}
+
+spec fn trimmed(digits: [u8]) -> [u8] {
+  decreases digits.size
+  claim result.is_prefix_of(digits) and (result.size == 0 or result[result.size - 1] != '0')
+  claim every at in result.size..digits.size { digits[at] == '0' }
+
+  if digits.size > 0 and digits[digits.size - 1] == '0' {
+    trimmed(digits[..digits.size - 1])
+  } else {
+    digits
+  }
+}
+
+spec fn decimal_place(number: Number, at: Int) -> Int {
+  if 0 <= at < number.decimals.size { Int(number.decimals[at]) - '0' } else { 0 }
+}
+
+// What a number is worth without its sign, once its point has moved `places` to the right.
+spec fn magnitude(number: Number, places: Int) -> Int {
+  decreases places
+  claim result >= 0
+
+  if places <= 0 { return number.whole }
+  10 * magnitude(number, places - 1) + decimal_place(number, places - 1)
+}
+
+spec fn scaled(number: Number, places: Int) -> Int {
+  if number.has_minus { -magnitude(number, places) } else { magnitude(number, places) }
+}
+
+// Moving both points this far leaves two whole numbers, so nothing is rounded.
+spec fn places_of(a: Number, b: Number) -> Int { max(a.decimals.size, b.decimals.size) }
+
+spec fn is_less(a: Number, b: Number) -> Bool {
+  scaled(a, places_of(a, b)) < scaled(b, places_of(a, b))
 }
 
 spec fn is_lower_part(a: Part, b: Part) -> Bool {
   if a.rank != b.rank { return a.rank < b.rank }
-  if a.number is some(x) and b.number is some(y) { return x < y }
+  if a.number is some(x) and b.number is some(y) { return is_less(x, y) }
   a.number is none
     and b.number is none
     and a.gap is some(x)
@@ -153,23 +235,17 @@ pub proof fn names_that_read_alike_go_by_bytes(a: CName, b: CName, reading: Read
   claim (Name(a, reading) < Name(b, reading)) == (a < b)
 }
 
-// Of two names that are the same up to a run of digits, the one with the lower value goes first,
-// whatever follows.
-pub proof fn numbers_go_by_value(
-  a: CName,
-  b: CName,
-  start: Int,
-  a_end: Int,
-  b_end: Int,
-  reading: Reading,
-) {
-  require is_number_at(a, start, a_end), is_number_at(b, start, b_end), a[..start] == b[..start]
-  require value_at(a, start, a_end) < value_at(b, start, b_end)
+// Of two names that are the same up to a number, the one with the lower value goes first, whatever
+// follows.
+pub proof fn numbers_go_by_value(a: CName, b: CName, start: Int, reading: Reading) {
+  require starts_number(a, start, reading), starts_number(b, start, reading)
+  require a[..start] == b[..start]
+  require is_less(number_at(a, start, reading), number_at(b, start, reading))
 
   claim Name(a, reading) < Name(b, reading)
 
   same_start_has_same_parts(a, b, start, reading)
-  early_part_decides(a, a_end, b, b_end, reading)
+  numbers_go_by_value_after_like_parts(a, start, b, start, reading)
 }
 
 // That holds too if what comes before the numbers only reads alike. It may differ in case, in
@@ -177,19 +253,35 @@ pub proof fn numbers_go_by_value(
 pub proof fn numbers_go_by_value_after_like_parts(
   a: CName,
   a_start: Int,
-  a_end: Int,
   b: CName,
   b_start: Int,
-  b_end: Int,
   reading: Reading,
 ) {
-  require is_number_at(a, a_start, a_end), is_number_at(b, b_start, b_end)
+  require starts_number(a, a_start, reading), starts_number(b, b_start, reading)
   require parts_until(a, a_start, reading) == parts_until(b, b_start, reading)
-  require value_at(a, a_start, a_end) < value_at(b, b_start, b_end)
+  require is_less(number_at(a, a_start, reading), number_at(b, b_start, reading))
 
   claim Name(a, reading) < Name(b, reading)
 
-  early_part_decides(a, a_end, b, b_end, reading)
+  number_is_one_part(a, a_start, reading)
+  number_is_one_part(b, b_start, reading)
+  shortening_keeps_the_order(number_at(a, a_start, reading), number_at(b, b_start, reading))
+  early_part_decides(
+    a,
+    number_end(a, a_start, reading),
+    b,
+    number_end(b, b_start, reading),
+    reading,
+  )
+}
+
+// Two numbers read alike exactly when neither is less, so 1.50 is 1.5, and rounding never ties two.
+pub proof fn only_equal_values_read_alike(a: Number, b: Number) {
+  claim (shortest(a) == shortest(b)) == (not is_less(a, b) and not is_less(b, a))
+
+  shortening_keeps_the_order(a, b)
+  shortening_keeps_the_order(b, a)
+  shortest_numbers_are_told_apart(shortest(a), shortest(b))
 }
 
 // Item 2 comes before item 10, whether or not either has a space between the word and its number.
@@ -197,40 +289,44 @@ pub proof fn a_space_does_not_hide_a_number(
   word: [u8],
   a: CName,
   a_start: Int,
-  a_end: Int,
   b: CName,
   b_start: Int,
-  b_end: Int,
   reading: Reading,
 ) {
   require is_letter_at(word, word.size - 1)
-  require is_number_at(a, a_start, a_end), a[..a_start] == word or a[..a_start] == word + [' ']
-  require is_number_at(b, b_start, b_end), b[..b_start] == word or b[..b_start] == word + [' ']
-  require value_of_digits(a[a_start..a_end], 10) < value_of_digits(b[b_start..b_end], 10)
+  require is_digit_at(a, a_start), a[..a_start] == word or a[..a_start] == word + [' ']
+  require is_digit_at(b, b_start), b[..b_start] == word or b[..b_start] == word + [' ']
+  require is_less(
+    Number { ..number_at(a, a_start, reading), has_minus: false },
+    Number { ..number_at(b, b_start, reading), has_minus: false },
+  )
 
   claim Name(a, reading) < Name(b, reading)
 
   a_space_is_always_read(word, a, a_start, reading)
   a_space_is_always_read(word, b, b_start, reading)
-  numbers_go_by_value_after_like_parts(a, a_start, a_end, b, b_start, b_end, reading)
+  numbers_go_by_value_after_like_parts(a, a_start, b, b_start, reading)
 }
 
-spec fn starts_with_whole(name: [u8], start: [u8]) -> Bool {
-  start.is_prefix_of(name) and not is_digit_at(name, start.size)
+spec fn starts_with_whole(name: [u8], start: [u8], reading: Reading) -> Bool {
+  start.is_prefix_of(name)
+    and not is_digit_at(name, start.size)
+    and not (reading.is_decimal and is_joint_at(name, start.size))
 }
 
-// The next three show that real names meet those conditions, whatever else they end with.
+// The next five show that real names meet those conditions, whatever else they end with.
 pub proof fn case_does_not_hide_a_number(a: CName, b: CName, reading: Reading) {
-  require starts_with_whole(a, "Item 2"), starts_with_whole(b, "item 10")
+  require starts_with_whole(a, "Item 2", reading), starts_with_whole(b, "item 10", reading)
   require reading.ranking['I'] == reading.ranking['i']
 
   claim Name(a, reading) < Name(b, reading)
 
-  numbers_go_by_value_after_like_parts(a, 5, 6, b, 5, 7, reading)
+  numbers_go_by_value_after_like_parts(a, 5, b, 5, reading)
 }
 
 pub proof fn padding_does_not_hide_a_later_number(a: CName, b: CName, reading: Reading) {
-  require starts_with_whole(a, "disc 01 track 2"), starts_with_whole(b, "disc 1 track 10")
+  require starts_with_whole(a, "disc 01 track 2", reading)
+  require starts_with_whole(b, "disc 1 track 10", reading)
 
   claim Name(a, reading) < Name(b, reading)
 
@@ -242,15 +338,32 @@ pub proof fn padding_does_not_hide_a_later_number(a: CName, b: CName, reading: R
   prove parts_until(a, 13, reading) == parts_until(b, 12, reading)
   prove parts_until(a, 14, reading) == parts_until(b, 13, reading)
 
-  numbers_go_by_value_after_like_parts(a, 14, 15, b, 13, 15, reading)
+  numbers_go_by_value_after_like_parts(a, 14, b, 13, reading)
 }
 
 pub proof fn a_negative_number_goes_first(a: CName, b: CName, reading: Reading) {
-  require starts_with_whole(a, "t -3"), starts_with_whole(b, "t 2")
+  require starts_with_whole(a, "t -3", reading), starts_with_whole(b, "t 2", reading)
 
   claim Name(a, reading) < Name(b, reading)
 
-  numbers_go_by_value_after_like_parts(a, 3, 4, b, 2, 3, reading)
+  numbers_go_by_value_after_like_parts(a, 3, b, 2, reading)
+}
+
+pub proof fn a_smaller_drill_goes_first(a: CName, b: CName, reading: Reading) {
+  require reading.is_decimal
+  require starts_with_whole(a, "0.125", reading), starts_with_whole(b, "0.5", reading)
+
+  claim Name(a, reading) < Name(b, reading)
+
+  numbers_go_by_value(a, b, 0, reading)
+}
+
+pub proof fn a_version_goes_piece_by_piece(a: CName, b: CName, reading: Reading) {
+  require "1.9.2".bytes.is_prefix_of(a), "1.10.1".bytes.is_prefix_of(b)
+
+  claim Name(a, reading) < Name(b, reading)
+
+  numbers_go_by_value(a, b, 2, reading)
 }
 
 spec fn is_only_characters(name: [u8]) -> Bool {
