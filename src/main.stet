@@ -136,7 +136,18 @@ fn print_replayed(plan: cli.FileOrDash, file: cli.FileOrDash) {
   print_names(names)
 }
 
+spec fn has_decimal_option(command: Command) -> Bool {
+  match command {
+    :report(_, _, ordering) | :pairs(_, _, ordering) | :circles(_, _, ordering) => ordering.decimal
+    :moves(_, ordering) | :steps(_, _, ordering) | :sort(_, ordering) => ordering.decimal
+    :replay(_) => false
+  }
+}
+
 fn run(command: Command) {
+  // Every command reads every list as the option says, so they all mean the same new order.
+  claim before lists.read_names(_, reading) { reading.is_decimal == has_decimal_option(command) }
+
   match command {
     :report(files, listing, ordering) => print_report(files, Section.all, listing.show, ordering)
     :pairs(files, listing, ordering) => print_report(files, [:pairs], listing.show, ordering)

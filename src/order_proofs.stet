@@ -371,6 +371,22 @@ proof fn early_part_decides(a: [u8], a_end: Int, b: [u8], b_end: Int, reading: R
   keys_go_by_parts(parts(a, reading), parts(b, reading), parts_until(a, a_end, reading).size - 1)
 }
 
+proof fn only_points_change_parts(name: [u8], end: Int, reading: Reading) {
+  require has_no_measurement(name, reading), 0 <= end <= name.size
+  decreases end
+
+  claim parts_until(name, end, reading)
+    == parts_until(name, end, Reading { ..reading, is_decimal: false })
+
+  if is_digit_at(name, end - 1) {
+    only_points_change_parts(name, digits_start(name, end), reading)
+  } else if is_gap_at(name, end - 1) {
+    only_points_change_parts(name, gap_start(name, end), reading)
+  } else if end > 0 {
+    only_points_change_parts(name, end - 1, reading)
+  }
+}
+
 proof fn key_is_the_ranks(name: [u8], end: Int, reading: Reading) {
   require is_only_characters(name), 0 <= end <= name.size
   decreases end

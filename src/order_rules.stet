@@ -366,6 +366,21 @@ pub proof fn a_version_goes_piece_by_piece(a: CName, b: CName, reading: Reading)
   numbers_go_by_value(a, b, 2, reading)
 }
 
+spec fn has_no_measurement(name: [u8], reading: Reading) -> Bool {
+  every at in 0..name.size { not is_point_at(name, at, reading) }
+}
+
+// Versions, dates and all other names without a measurement keep their order, with decimals or not.
+pub proof fn only_measurements_change_places(a: CName, b: CName, reading: Reading) {
+  require has_no_measurement(a, reading), has_no_measurement(b, reading)
+
+  spec plain = Reading { ..reading, is_decimal: false }
+  claim (Name(a, reading) < Name(b, reading)) == (Name(a, plain) < Name(b, plain))
+
+  only_points_change_parts(a, a.size, reading)
+  only_points_change_parts(b, b.size, reading)
+}
+
 spec fn is_only_characters(name: [u8]) -> Bool {
   every at in 0..name.size { not is_digit_at(name, at) and not is_separator_at(name, at) }
 }
