@@ -9,8 +9,6 @@ proof fn folder_ends_with_its_gap(folder: [u8], name: [u8], start: Int, reading:
 
   claim parts(folder, reading) == parts_until(name, start, reading) + [gap_part(:folder, reading)]
 
-  prove every at in 0..folder.size { is_gap_at(folder, at) == is_gap_at(name, at) }
-
   same_start_has_same_parts(folder, name, start, reading)
 }
 
@@ -99,9 +97,6 @@ proof fn a_folder_gap_ends_a_folder(name: [u8], end: Int, list: [Part], reading:
   } else if list.size <= parts_until(name, gap_start(name, end), reading).size {
     a_folder_gap_ends_a_folder(name, gap_start(name, end), list, reading)
   } else if name[end - 1] != '/' {
-    start = gap_start(name, end)
-    prove gap_start(name, end - 1) == start
-    prove parts_until(name, end - 1, reading) == parts_until(name, end, reading)
     a_folder_gap_ends_a_folder(name, end - 1, list, reading)
   } else {
     // This slash is where the name is cut.

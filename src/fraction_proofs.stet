@@ -56,21 +56,7 @@ proof fn shortest_numbers_are_told_apart(a: Number, b: Number) {
 
   claim a == b or is_less(a, b) or is_less(b, a)
 
-  places = places_of(a, b)
-  zero = Number { has_minus: false, whole: 0, decimals: [] }
-  magnitudes_go_by_digits(a, b, 0, places)
-  magnitudes_go_by_digits(zero, a, 0, places)
-  if scaled(a, places) == scaled(b, places) {
-    prove magnitude(a, places) == magnitude(b, places)
-    if places > 0 {
-      prove decimal_place(a, places - 1) == decimal_place(b, places - 1)
-    }
-
-    prove a.decimals.size == b.decimals.size
-    prove every i in 0..places { a.decimals[i] == b.decimals[i] } by {
-      prove decimal_place(a, i) == decimal_place(b, i)
-    }
-  }
+  magnitudes_go_by_digits(a, b, 0, places_of(a, b))
 }
 
 // Where the keys of two numbers first differ, if they have the same sign.
@@ -94,9 +80,8 @@ proof fn keys_go_by_magnitude(a: Number, b: Number) {
   if a.whole != b.whole {
     whole_keys_go_by_value(digits_of(a.whole), digits_of(b.whole))
   } else {
+    // Either `a` has the lower digit there, or its fraction has ended.
     prove at < b.decimals.size and (at == a.decimals.size or a.decimals[at] < b.decimals[at])
-    prove is_lower_at(fraction_key(a.decimals, false), fraction_key(b.decimals, false), at)
-    prove is_lower_at(fraction_key(b.decimals, true), fraction_key(a.decimals, true), at)
   }
 }
 

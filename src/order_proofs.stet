@@ -89,12 +89,6 @@ proof fn number_is_one_part(name: [u8], start: Int, reading: Reading) {
   claim parts_until(name, number_end(name, start, reading), reading)
     == parts_until(name, start, reading)
       + [Part { rank: reading.ranking['0'], number: shortest(number_at(name, start, reading)) }]
-
-  point = digits_stop(name, start)
-  end = number_end(name, start, reading)
-  prove digits_start(name, point) == start
-  if point < end { prove digits_start(name, end) == point + 1 }
-  prove number_start(name, end, reading) == start
 }
 
 proof fn number_adds_its_key(name: [u8], start: Int, reading: Reading) {
@@ -111,12 +105,9 @@ proof fn number_adds_its_key(name: [u8], start: Int, reading: Reading) {
       )
 
   whole = name[start..digits_stop(name, start)]
-  number = number_at(name, start, reading)
   number_is_one_part(name, start, reading)
   padding_adds_nothing(whole)
   value_has_one_spelling(unpadded(whole))
-  prove value_key(shortest(number))
-    == spelled_key(unpadded(whole), trimmed(number.decimals), number.has_minus)
 }
 
 proof fn gap_adds_its_key(name: [u8], start: Int, end: Int, reading: Reading) {
@@ -188,11 +179,6 @@ proof fn same_start_has_same_number(a: [u8], b: [u8], end: Int, reading: Reading
   run = digits_start(a, end)
   prove digits_start(b, end) == run
   prove digits_stop(a, run) == end and digits_stop(b, run) == end
-  prove digits_start(b, run - 1) == digits_start(a, run - 1)
-  prove is_point_at(a, run - 1, reading) == is_point_at(b, run - 1, reading)
-  if start < run {
-    prove digits_stop(a, start) == run - 1 and digits_stop(b, start) == run - 1
-  }
 }
 
 proof fn same_start_has_same_parts(a: [u8], b: [u8], end: Int, reading: Reading) {

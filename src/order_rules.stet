@@ -263,6 +263,7 @@ pub proof fn numbers_go_by_value_after_like_parts(
 
   claim Name(a, reading) < Name(b, reading)
 
+  // Each number adds one part to the shared start, and those two parts decide.
   number_is_one_part(a, a_start, reading)
   number_is_one_part(b, b_start, reading)
   shortening_keeps_the_order(number_at(a, a_start, reading), number_at(b, b_start, reading))
@@ -280,7 +281,7 @@ pub proof fn only_equal_values_read_alike(a: Number, b: Number) {
   claim (shortest(a) == shortest(b)) == (not is_less(a, b) and not is_less(b, a))
 
   shortening_keeps_the_order(a, b)
-  shortening_keeps_the_order(b, a)
+  shortening_keeps_the_order(b, a)  // The claim compares them both ways.
   shortest_numbers_are_told_apart(shortest(a), shortest(b))
 }
 
@@ -378,7 +379,7 @@ pub proof fn only_measurements_change_places(a: CName, b: CName, reading: Readin
   claim (Name(a, reading) < Name(b, reading)) == (Name(a, plain) < Name(b, plain))
 
   only_points_change_parts(a, a.size, reading)
-  only_points_change_parts(b, b.size, reading)
+  only_points_change_parts(b, b.size, reading)  // So neither name's key changes.
 }
 
 spec fn is_only_characters(name: [u8]) -> Bool {
