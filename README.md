@@ -28,6 +28,8 @@ writes tmp/main, and the folder main.foreign, which has to stay beside it.
 | `replay PLAN FILE` | the list once a plan's steps have been made |
 | `sort FILE` | the list in the new order |
 
+Every command but `replay` also takes `--decimal`, for lists of [measurements](#measurements).
+
 A file is one list, with a name on each line, and `-` is standard input. To make the moves, take
 out all the items that they name, and then put each back at its new line, from the top down.
 Making them one at a time doesn't work, so use `steps` for that. A move from line 2 to line 2 is
@@ -108,10 +110,34 @@ Names that read alike to the end go by all of their own bytes, and every name is
 A folder's files stay together, with one limit: folders whose names read alike, such as `Trip` and
 `trip`, can still mingle. So can `day2` and `day 02`, or `trip` and its subfolder `trip/_`.
 
+## Measurements
+
+    $ printf '1 mm\n0.5 mm\n1.25 mm\n0.125 mm\n' | tmp/main sort --decimal -
+    0.125 mm
+    0.5 mm
+    1 mm
+    1.25 mm
+
+By default a point divides two numbers, which suits sections: `1.9` is before `1.10`. `--decimal`
+changes the new order, and nothing else. `steps --undo --decimal` leads back from that order.
+
+1. Digits, one point and more digits are one number, with any sign that it would have otherwise. It
+   goes by its exact value among decimals and whole numbers: `-1.5`, `-1`, `-0.5`, `0`, `0.125`, `1`.
+2. Zeros at its end don't count. `1.50` reads like `1.5`, `2.0` like `2`, and `-0.0` like `0`.
+3. The point needs a digit directly on each side. So `.5`, `5.` and `scan 2.jpg` read as usual, and
+   `scan 2.5.jpg` holds 2.5. A comma is never part of a number.
+4. Three or more runs of digits joined by single points, as in `1.9.2` or `2027.01.06`, still go
+   piece by piece. The first piece counts as a whole number, so `1.9.2` is before `1.10.1`, and both
+   are after `0.75` and `1.0`, and before `1.05` and `2.5`.
+
+The option has a limit. A name can't say whether `backup 2.7z` or `section 1.10` holds a
+measurement, and with `--decimal`, both do. So `section 1.10` then goes before `section 1.9`.
+
 ## What's proved
 
-These hold for all names, whatever ranking and answers the C code gives, in any run that finishes.
-They start from a list's names. Reading those from a file is only tested.
+These hold for all names, with or without `--decimal`, whatever ranking and answers the C code gives,
+in any run that finishes. They start from a list's names and the command's options. Reading those
+from a file and the command line is only tested.
 
 - **The order.** It has no circles, and two different names never tie. Sorting loses and adds no
   name, and gives the same list however the names were shuffled. `sort` prints exactly that list.
@@ -121,6 +147,11 @@ They start from a list's names. Reading those from a file is only tested.
   of equal rank. So `disc 01 track 2` is before `disc 1 track 10`, `t -3` is before `t 2`, and
   `Item 2` is before `item 10` as long as the C code ranks `I` with `i`. After a word that ends in a
   letter, it doesn't matter whether either name has a space before its number.
+- **Measurements.** With `--decimal`, those numbers include measurements, which go by their exact
+  value however many digits stand on either side of the point. Two numbers read alike exactly when
+  their values are equal. Names that hold no measurement, such as `1.9.2`, keep their order among
+  themselves. Every command reads all its lists as the option says, so the moves and the steps below
+  are for the very order that `sort` prints with it.
 - **Folders.** Between two names that start with a folder and its `/`, every name starts with a
   folder that reads like it, as long as the C code gives the space and `0` each a rank of its own.
 - **Other characters.** Of two names that read alike up to characters of different ranks, or runs of
