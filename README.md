@@ -135,52 +135,55 @@ measurement, and with `--decimal`, both do. So `section 1.10` then goes before `
 
 ## What's proved
 
-These hold for all names, with or without `--decimal`, whatever ranking and answers the C code gives,
-in any run that finishes. They start from a list's names and the command's options. Reading those
-from a file and the command line is only tested.
+These hold for all names, with or without `--decimal`, in any run that finishes. They're about the
+answers that are worked out from a list's names. Reading the files and the command line is only
+tested. So is the code that asks for those answers and prints them, in every command but `sort`.
+
+Names "read alike" if [the rules above](#the-two-orders) see no difference between them, as with
+`Disc 01` and `disc_1`. src/order_rules.stet states those rules for the proofs.
 
 - **The order.** It has no circles, and two different names never tie. Sorting loses and adds no
   name, and gives the same list however the names were shuffled. `sort` prints exactly that list.
 - **Numbers.** Of two names that read alike up to a number, the one with the lower value there goes
-  first, however long the numbers are, whatever their signs and padding, and whatever follows. The
-  starts may differ in separators of one kind, in the padding of earlier numbers, and in characters
-  of equal rank. So `disc 01 track 2` is before `disc 1 track 10`, `t -3` is before `t 2`, and
-  `Item 2` is before `item 10` as long as the C code ranks `I` with `i`. After a word that ends in a
-  letter, it doesn't matter whether either name has a space before its number.
-- **Measurements.** With `--decimal`, those numbers include measurements, which go by their exact
-  value however many digits stand on either side of the point. Two numbers read alike exactly when
-  their values are equal. Names that hold no measurement, such as `1.9.2`, keep their order among
-  themselves. Every command reads all its lists as the option says, so the moves and the steps below
-  are for the very order that `sort` prints with it.
-- **Folders.** Between two names that start with a folder and its `/`, every name starts with a
-  folder that reads like it, as long as the C code gives the space and `0` each a rank of its own.
-- **Other characters.** Of two names that read alike up to characters of different ranks, or runs of
-  separators of different kinds, the one with the lower goes first, and so does one that ends there.
-  Names that read alike to the end go by their bytes. src/order_rules.stet defines how a name is
-  read, apart from the code.
+  first, however long the numbers are, whatever their signs and padding, and whatever follows. So
+  `disc 01 track 2` is before `disc 1 track 10`, and `t -3` is before `t 2`. A space between a
+  letter and a digit doesn't matter, so `item2` is before `item 10`. A space before a sign does:
+  `t -3` is negative, and `t-3` isn't.
+- **Measurements.** With `--decimal`, measurements go by their exact value too, however many digits
+  stand on either side of the point. Two numbers read alike exactly when their values are equal.
+  Names that hold no measurement, such as `1.9.2`, keep their order among themselves. Every command
+  reads all its lists as the option says, so the moves and the steps are for the very order that
+  `sort` prints.
+- **Folders.** Between two names that start with `trip/`, every name starts with `trip/` or with a
+  folder that reads like it, such as `Trip/`. The same goes for any folder. With `--decimal`,
+  `v1.1/` reads like `v1.10/`, so those two can mingle.
+- **Other characters.** Where two names first read differently, the lower rank goes first, or the
+  lower kind of separator run. A name that ends there goes before one that goes on. Names that read
+  alike to the end go by their bytes.
 - **Pairs and circles.** The C code is asked about every two different names of a list, and
   shuffling the list doesn't change what's asked. By its answers, each pair and circle that's found
   is real, and is found once. None is missed, or with `--show N`, none of the first N. The count of
-  differing pairs is exact. So is the count of circles, unless it reaches `--show N`. Two names that
-  the C code ties, or contradicts itself on, are never in a circle together. So `circles: 0` doesn't
-  mean that the old code orders a list consistently.
+  differing pairs is exact. So is the count of circles, though past `--show N` that's only tested.
+  Two names that the C code ties, or contradicts itself on, are never in a circle together. So
+  `circles: 0` doesn't mean that the old code orders a list consistently.
 - **Moves.** They turn the saved list into the new order, and no other way touches fewer items.
 - **Steps.** Made one at a time, with or without `--blocks`, they stay within the list and turn the
   saved list into the new order, and no other way touches fewer items. The undo steps bring back
-  exactly the saved list. The names that are worked out for a step read back as its first item and
-  the one that's then above it.
+  exactly the saved list. Given the list as it stands, a step names the right item, and the right
+  one to put it after.
 - **Replay.** It loses, adds and alters no name. If it accepts a plan, every line is in its place,
-  every step is within the list and has names that read back as the right items, any totals are
-  right, and the result is what those steps make of the list. This starts from the plan's lines as
-  they were read.
+  every step is within the list and names the right items, any totals are right, and the result is
+  what those steps make of the list.
 - **Quoting.** A name can be read back from its quoted text, so no two names share one.
 
 ## What's only tested
 
 - The C code: the rank of each of the 256 bytes, and the comparison and its faults, against a model
   in Stet. That includes src/legacy.c, which hands it the names. The proofs take its answers as
-  they come. They don't say where a number goes beside another character that has the rank of `0`,
-  or a run of separators beside one that has the space's. The tests show that there are none.
+  they come.
+- That the new order takes its ranks from the C code, so that capitals read like small letters.
+- That no other character shares the rank of `0` or of the space. What's proved of folders and of
+  other characters relies on that.
 - The count of circles beyond `--show N`, which comes from the bit set library's own counts.
 - Reading the lists: that no item is lost or added, and that a line gives the same name wherever it
   is in the file.
@@ -191,7 +194,7 @@ from a file and the command line is only tested.
   reaches, and that the undo steps are the same ones, last first. So is the loop that prints a plan,
   with its line numbers and totals. The whole output is compared with a slow model.
 - Reading a plan's text. That `replay` accepts every plan that fits, refuses a name that's escaped
-  another way, and names the first bad line.
+  another way, names the first bad line, and prints the list that it worked out.
 - That the tree which holds a list during its steps stays balanced, which keeps them fast.
 - Which characters get escaped, so that no name hides an invisible character or an accent that's
   written another way. Those that Unicode calls printable but that are drawn blank are listed by
