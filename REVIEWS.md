@@ -38,3 +38,49 @@ are in the order that `sort` prints, and the first six are with `--decimal`.
 
 The limits that the owner has already settled behave as written: `C#2`, `backup.7z`, `Trip` and
 `trip`, lone CRs, letters that look alike, and `circles: 0` for `010`, `02` and `10`.
+
+## 2027-01-07, at 01c9458 (where the review above didn't look)
+
+No bug found.
+
+### What was tried
+All of it ran on the built program.
+
+- The build from before `--decimal` (3ef0a02), beside this one without the option. `sort`, `moves` and
+  `steps` on 500,000 drawn names, and `report` on 300 drawn lists, gave the same bytes.
+- Pairs and circles against legacy/namecmp.c called directly, on 60 lists of 63 to 257 names near the
+  32-bit wrap. Those sizes cross the bit sets' words. All four million circles matched, and so did
+  the counts with `--show N` at 0, 1, half the total, and within one of the total.
+- Every code point but zero and LF: in a plain name, after `e`, and in a name that isn't in NFC.
+  `steps` and `replay` took those lists there and back, and every quoted name read back. No control
+  character, format character or odd blank was left unescaped, by Unicode 14's tables.
+- Plans with numbers around powers of two up to 2^128 in every field. Each was refused at its line.
+- The C code's process, killed or paused during a report, and the program, signaled or paused. A
+  pause changed no answer, and nothing was left running. Killing the C code's process gives a panic
+  with exit code 101, which README.md doesn't list.
+- The program through a link, renamed, without main.foreign, with no environment, and 64 at once.
+  Named pipes, `<(…)`, a socket, a terminal, nonblocking pipes, a deleted working folder, and files
+  named like options or with an LF in their names.
+- Ten million shuffled names: `sort` took 19 s, `steps` 76 s and `replay` 54 s, in under 4 GB. With
+  20,000 names that the old code reverses, `pairs` and `circles` each took about 35 s. A letter with
+  900,000 accents out of their standard order took under a second.
+
+### For the owner to decide
+The eight gaps above are still open. These follow the written rules too, but could spoil a list with
+no warning. Names are in the order that `sort` prints.
+
+1. Inside a folder, a subfolder's leading `_`, `.` or `-` doesn't count, so different folders mingle:
+   `p/_build/a`, `p/build/b`, `p/_build/c`. Without the `p/`, they stay apart. `moves` spoils the list
+   that the old code had right. The same goes for `p/.config/` and `p/config/`, and for `./` and `../`.
+2. `replay` checks only the names that the steps mention, and the length. So it can accept an old plan
+   that no longer sorts the list. The plan for `track 2`, `track 1`, `track 3`, `track 4` still fits
+   once `track 3` has become `track 9`, and gives `track 1`, `track 2`, `track 9`, `track 4`.
+3. A plan doesn't say whether it was made with `--decimal`. For `0.25`, `0.5`, `1`, `b`, `a`, the plan
+   from `steps --undo --decimal` also fits what plain `sort` prints, and there it gives `0.5`, `0.25`,
+   `1`, `b`, `a`, which isn't the saved list.
+4. Sizes in fractions of an inch aren't measurements, even with `--decimal`: `1/2 in`, `1/4 in`,
+   `1 1/2 in`, `1 in`, `3/8 in`. Nor are those with an exponent: `1 mm`, `1e-3 mm`, `1.25 mm`.
+5. Only A to Z read alike in either case, so ten can go before two: `Глава 10`, `глава 2`. Likewise
+   `Été 10`, `été 1`.
+6. A dash with a space only before it is a minus, so such tracks go backward: `Song -03`, `Song -02`,
+   `Song -01`. After a comma it isn't one: `x,-1`, `x,-5`, `x,0`.
