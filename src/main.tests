@@ -231,6 +231,27 @@ test "a slash goes before every other separator" with scenarios {
   )
 }
 
+test "subfolders that differ by a separator at their start stay apart" with scenarios {
+  expect_nothing_to_report(["p/_build/a", "p/_build/c", "p/build/b"])
+  expect_sorted_as(
+    "p/build/b|p/.config/a|p/config/b|p/_build/c|p/.config/c|p/_build/a",
+    "p/.config/a|p/.config/c|p/_build/a|p/_build/c|p/build/b|p/config/b",
+  )
+}
+
+test "negative numbers in a folder needn't move" with scenarios {
+  expect_nothing_to_report(["t/-10", "t/-2", "t/0", "t/1", "t/5"])
+}
+
+test "what follows a slash reads as the start of a name does" with scenarios {
+  expect_sorted_as(
+    "trip /ab|trip/_/b|trip/a|trip/.z|trip/-5|trip/ -7|trip/ b|trip//d|trip|trip/2|trip/-x|"
+      + "trip.txt|trip/+1|trip/c|trip/",
+    "trip|trip/|trip/_/b|trip//d|trip/.z|trip/-x|trip/ -7|trip/-5|trip/+1|trip/2|trip/a|trip /ab|"
+      + "trip/ b|trip/c|trip.txt",
+  )
+}
+
 test "a number with a space before it needn't move" with scenarios {
   expect_nothing_to_report(["2", " 10"])
 }
