@@ -111,6 +111,17 @@ test "nothing from outside a folder comes between two of its files" (
   for path in sorted[first..last] { expect is_in_folder(path, folder, is_decimal) }
 }
 
+test "the same folder before every name never changes their order" (
+  start: List<Fragment>,
+  spellings: List<List<Fragment>>,
+) {
+  folder = "{spelled(start)}/"
+  texts = spellings.map(fragments => spelled(fragments))
+  is_decimal = each(false, true)
+  expect sorted_texts(texts.map(text => folder + text), is_decimal)
+    == sorted_texts(texts, is_decimal).map(text => folder + text)
+}
+
 test "a sign counts only where a number could begin a word" {
   expect rises(["-100", "-20", "-3", "0", "+1", "2", "+10"])
   before = each("t ", "t\t", "t_", "t(", "t[", "t=")

@@ -399,6 +399,13 @@ pub proof fn characters_keep_their_ranks(a: CName, b: CName, reading: Reading) {
 
 spec fn is_folder(name: [u8]) -> Bool { name.size > 0 and name[name.size - 1] == '/' }
 
+// Two names keep their order when the same folder is put before both.
+pub proof fn a_shared_folder_changes_no_order(folder: [u8], a: [u8], b: [u8], reading: Reading) {
+  require is_folder(folder)
+
+  claim precedes(folder + a, folder + b, reading) == precedes(a, b, reading)
+}
+
 // Whether a name starts with a folder that has these parts.
 spec fn is_in_folder_like(name: [u8], folder: [Part], reading: Reading) -> Bool {
   any end in 0..=name.size {
