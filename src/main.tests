@@ -226,7 +226,7 @@ test "a slash goes before every other separator" with scenarios {
   expect_sorted_as(
     "trip/2.jpg|trip/notes|trip.txt|trip|trip extras/map|Trip/map|trip2/a|trip/10.jpg|trip 10/a|"
       + "trip/.hidden",
-    "trip|trip/2.jpg|trip/10.jpg|trip/.hidden|Trip/map|trip/notes|trip.txt|trip2/a|trip 10/a|"
+    "trip|trip/.hidden|trip/2.jpg|trip/10.jpg|Trip/map|trip/notes|trip.txt|trip2/a|trip 10/a|"
       + "trip extras/map",
   )
 }

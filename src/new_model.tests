@@ -36,9 +36,10 @@ fn number_token(sign: Str, whole: [u8], decimals: [u8], places: Int) -> Token {
   Token { rank: ranking['0'], value }
 }
 
-// Every number is written out to `places` decimal places, and read without its point.
-fn tokens(text: Str, is_decimal: Bool, places: Int) -> List<Token> {
-  var rest = text.bytes[text.bytes.skip(0, ascii_set(" \t"))..]
+// Reads a name that has no slash, except as its last byte. Every number is written out to `places`
+// decimal places, and read without its point.
+fn simple_tokens(text: [u8], is_decimal: Bool, places: Int) -> List<Token> {
+  var rest = text[text.skip(0, ascii_set(" \t"))..]
   var found = List<Token>(), previous: u8 = ' ', run = List<u8>()
   while rest.first() is some(first) {
     has_sign = "+-".bytes.has(first) and " \t_([=".bytes.has(previous)
@@ -74,6 +75,12 @@ fn tokens(text: Str, is_decimal: Bool, places: Int) -> List<Token> {
 
   if not run.is_empty() { found.push(run_token(run, rest)) }
   found
+}
+
+// What follows a slash is read as a name of its own.
+fn tokens(text: [u8], is_decimal: Bool, places: Int) -> List<Token> {
+  slash = text.find('/') else return simple_tokens(text, is_decimal, places)
+  simple_tokens(text[..=slash], is_decimal, places) + tokens(text[slash + 1..], is_decimal, places)
 }
 
 fn tokens_of_both(a: Str, b: Str, is_decimal: Bool) -> (List<Token>, List<Token>) {

@@ -61,10 +61,15 @@ fn is_letter(byte: u8) -> Bool { byte.is_letter() or byte >= 128 }
 fn is_separator(byte: u8) -> Bool { byte is ' ' | '\t' | '-' | '_' | '.' | '/' }
 fn may_precede_sign(byte: u8) -> Bool { byte is ' ' | '\t' | '_' | '(' | '[' | '=' }
 
+// What follows a slash reads as the start of a name does.
+fn starts_name(name: [u8], at: Int) -> Bool { at == 0 or name[at - 1] == '/' }
+
 fn has_digit_next(name: [u8], at: Int) -> Bool { at + 1 < name.size and name[at + 1].is_digit() }
 
 fn is_sign(name: [u8], at: Int) -> Bool {
-  name[at] is '-' | '+' and has_digit_next(name, at) and (at == 0 or may_precede_sign(name[at - 1]))
+  name[at] is '-' | '+'
+    and has_digit_next(name, at)
+    and (starts_name(name, at) or may_precede_sign(name[at - 1]))
 }
 
 fn is_in_gap(name: [u8], at: Int) -> Bool { is_separator(name[at]) and not is_sign(name, at) }
@@ -88,7 +93,7 @@ fn sort_key(name: [u8], reading: Reading) -> List<u8> {
       at = end
     } else if is_in_gap(name, at) {
       end = gap_end(name, at)
-      is_indent = at == 0 and name[..end].all(byte => byte is ' ' | '\t')
+      is_indent = starts_name(name, at) and name[at..end].all(byte => byte is ' ' | '\t')
       if not is_indent { key.extend([reading.ranking[' '], gap_kind(name, at, end)]) }
       proof gap_adds_its_key(name, at, end, reading)
       at = end
@@ -130,13 +135,18 @@ fn decimal_end(name: [u8], start: Int, point: Int) -> Int {
   if joins_digits(name, end) { point } else { end }
 }
 
+// A slash is the last byte of its gap.
 fn gap_end(name: [u8], start: Int) -> Int {
   require 0 <= start <= name.size
   claim start <= result <= name.size and not is_gap_at(name, result)
   claim every at in start..result { is_gap_at(name, at) }
 
   var end = start
-  while end < name.size and is_in_gap(name, end) { end += 1 }
+  while end < name.size and is_in_gap(name, end) {
+    if name[end] == '/' { return end + 1 }
+    end += 1
+  }
+
   end
 }
 
@@ -150,7 +160,7 @@ fn gap_kind(name: [u8], start: Int, end: Int) -> u8 {
   require 0 <= start < end <= name.size
   claim result == gap_key(gap_at(name, start, end))
 
-  if name[start..end].has('/') {
+  if name[end - 1] == '/' {
     folder_gap
   } else if name[end - 1] == '.' and end < name.size and is_letter(name[end]) {
     extension_gap

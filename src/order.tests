@@ -124,7 +124,7 @@ test "the same folder before every name never changes their order" (
 
 test "a sign counts only where a number could begin a word" {
   expect rises(["-100", "-20", "-3", "0", "+1", "2", "+10"])
-  before = each("t ", "t\t", "t_", "t(", "t[", "t=")
+  before = each("t ", "t\t", "t_", "t(", "t[", "t=", "t/")
   expect rises(["{before}-10", "{before}-2", "{before}1", "{before}+2", "{before}3"])
   expect rises(["file-2", "file-10"])
   expect rises(["2027-01-06", "2027-1-20", "2027-10-01"])
@@ -134,7 +134,7 @@ test "a sign counts only where a number could begin a word" {
 
 test "a run of separators is one break, which ranks as a space" {
   expect rises(["a_1", "a 2", "a-3", "a.4", "a - 6", "a\t7", "a8", "a b", "a!", "ab"])
-  expect rises(["a\x1fz", "a/", "a/5", "a - /6", "a/.b", "a//c", "a./d", "a.a", "a 1"])
+  expect rises(["a\x1fz", "a/", "a//c", "a/.b", "a/5", "a - /6", "a./d", "a.a", "a 1"])
   expect rises(["a\x1fz", "a.b", "a .c", "a_..d", "a.", "a.(", "a-1", "a. b", "a c", "a!"])
   expect rises(["1.9", "1.10", "1.10.1"])
   expect rises(["1,000", "999"])
