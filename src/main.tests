@@ -252,6 +252,44 @@ test "what follows a slash reads as the start of a name does" with scenarios {
   )
 }
 
+test "a grid of tiles with negative coordinates needn't move" with scenarios {
+  expect_nothing_to_report(List.filled_by(121, at => "tile {at / 11 - 5},{at % 11 - 5}"))
+}
+
+test "a sign may follow a comma, but not a colon" with scenarios {
+  expect_sorted_as(
+    "t:-10|x,0|t:-2|x,+1|t:0|x-2|x,-5|x,2|Song -03|x-10|x,-1|Song -01",
+    "Song -03|Song -01|t:-2|t:-10|t:0|x-2|x-10|x,-5|x,-1|x,0|x,+1|x,2",
+  )
+}
+
+test "one report finds nothing in subfolders, readings and tiles that are in order" with scenarios {
+  expected = """
+    list "folders"
+      pairs that differ: 0 of 3
+      circles: 0
+      items to move: 0 of 3
+    list "readings"
+      pairs that differ: 0 of 10
+      circles: 0
+      items to move: 0 of 5
+    list "tiles"
+      pairs that differ: 0 of 28
+      circles: 0
+      items to move: 0 of 8
+
+    """
+  with_tool(() => {
+    scenarios.write_file("folders", "p/_build/a\np/_build/c\np/build/b\n")
+    scenarios.write_file("readings", "t/-10\nt/-2\nt/0\nt/1\nt/5\n")
+    scenarios.write_file(
+      "tiles",
+      "tile -1,-10\ntile -1,-2\ntile -1,0\ntile -1,3\ntile 0,-10\ntile 0,-2\ntile 0,0\ntile 0,3\n",
+    )
+    expect run_command("report folders readings tiles") == CommandResult { stdout: expected }
+  })
+}
+
 test "a number with a space before it needn't move" with scenarios {
   expect_nothing_to_report(["2", " 10"])
 }
