@@ -132,6 +132,23 @@ test "a sign counts only where a number could begin a word" {
   expect rises(["0 a", "-0 b", "+0 c", "-000 d"])
 }
 
+type Coordinates = (i8, i8, Int)
+
+test "coordinates go by their values, from the first to the last" (points: List<Coordinates>) {
+  between = each(",", ", ", " ", "\t", "_", "/", " y=")
+  (start, end) = each(("", ""), ("tile ", ".png"), ("(", ")"), ("[", "]"))
+  texts = points.sorted().map(((x, y, z)) => "{start}{x}{between}{y}{between}{z}{end}")
+  expect sorted_texts(texts.reversed(), each(false, true)) == texts
+}
+
+test "a sign may follow just the characters that the README lists" {
+  reading = Reading { ranking: Legacy.ranking() }
+  for byte in characters + concat([" \t-_./"]) {
+    is_sign = Name(['x', byte, '-', '3'], reading) < Name(['x', byte, '-', '2'], reading)
+    expect is_sign == " \t_([=/,".bytes.has(byte)
+  }
+}
+
 test "a run of separators is one break, which ranks as a space" {
   expect rises(["a_1", "a 2", "a-3", "a.4", "a - 6", "a\t7", "a8", "a b", "a!", "ab"])
   expect rises(["a\x1fz", "a/", "a//c", "a/.b", "a/5", "a - /6", "a./d", "a.a", "a 1"])

@@ -18,6 +18,7 @@ pub table Fragment | text: Str {
   underscore       | "_"
   point            | "."
   slash            | "/"
+  comma            | ","
   bracket          | "("
 }
 
