@@ -20,7 +20,7 @@
 14. Putting the same folder before every name in a list never changes its order, with or without `--decimal`.
 
 ## Other rules
-- `-` or `+` is a sign only when a digit follows it, and it starts the name or follows a space, a tab, `/`, `_`, `(`, `[` or `=`. So `temp -5` and `t/-5` are negative, and `file-5` and `2027-01-06` aren't.
+- `-` or `+` is a sign only when a digit follows it, and it starts the name or follows a space, a tab, a comma, `/`, `_`, `(`, `[` or `=`. So `temp -5`, `t/-5` and `x,-5` are negative, and `file-5` and `2027-01-06` aren't.
 - The separators are the space, the tab, `-`, `_`, `.` and `/`. Each `/` ends its run of them, and what follows it reads exactly as the start of a name does.
 - A comma is never part of a number, so `1,000` is before `999`. Without `--decimal`, nor is a point, so `1.9` is before `1.10`, and `1.5` is before `1.25`.
 - With `--decimal`, only a point with a digit directly on each side joins runs of digits. Exactly two joined runs are a measurement, whatever stands around them. So `v1.5`, `.1.5`, `1.5.` and `1.2.3..1.5` all hold 1.5, and `1,000.5` holds 1 and 0.5.

@@ -42,7 +42,7 @@ fn simple_tokens(text: [u8], is_decimal: Bool, places: Int) -> List<Token> {
   var rest = text[text.skip(0, ascii_set(" \t"))..]
   var found = List<Token>(), previous: u8 = ' ', run = List<u8>()
   while rest.first() is some(first) {
-    has_sign = "+-".bytes.has(first) and " \t_([=".bytes.has(previous)
+    has_sign = "+-".bytes.has(first) and " \t_([=,".bytes.has(previous)
     unsigned = if has_sign { rest[1..] } else { rest }
     runs = joined_runs(unsigned)
     is_break = runs.is_empty() and " \t-_./".bytes.has(first)

@@ -59,7 +59,7 @@ pub proof fn has_no_circles_or_ties(a: Name, b: Name, c: Name) {
 
 fn is_letter(byte: u8) -> Bool { byte.is_letter() or byte >= 128 }
 fn is_separator(byte: u8) -> Bool { byte is ' ' | '\t' | '-' | '_' | '.' | '/' }
-fn may_precede_sign(byte: u8) -> Bool { byte is ' ' | '\t' | '_' | '(' | '[' | '=' }
+fn may_precede_sign(byte: u8) -> Bool { byte is ' ' | '\t' | '_' | '(' | '[' | '=' | ',' }
 
 // What follows a slash reads as the start of a name does.
 fn starts_name(name: [u8], at: Int) -> Bool { at == 0 or name[at - 1] == '/' }
