@@ -831,6 +831,44 @@ test "--decimal leaves versions, dates, commas and lone points alone" with scena
   )
 }
 
+test "--decimal sorts sizes that have no zero before the point" with scenarios {
+  expect_sorted_as(
+    "drill 0.25|drill 0.2|drill .25|drill .5|drill .250|drill 1.0|drill .125|drill .0625",
+    "drill .0625|drill .125|drill 0.2|drill .25|drill .250|drill 0.25|drill .5|drill 1.0",
+    is_decimal: true,
+  )
+}
+
+test "a measurement starts with its point only where a sign may stand" with scenarios {
+  expect_sorted_as(
+    "t .1.5|t-.75|t 1.2|t 0|t -.0|t,1|t/-1.5|t -.25|t,.25|t,-.5|t/-.5|t/.25|t 1.3.1|t.5|t +.125|"
+      + "t_.5|t/1|t -.5",
+    "t/-1.5|t/-.5|t/.25|t/1|t -.5|t -.25|t -.0|t 0|t +.125|t_.5|t 1.3.1|t 1.2|t .1.5|t.5|t-.75|"
+      + "t,-.5|t,.25|t,1",
+    is_decimal: true,
+  )
+}
+
+test "without --decimal, a point before a number is still a separator" with scenarios {
+  expect_sorted_as(
+    "drill 1.0|drill .25|drill .5|drill .0625|drill .125",
+    "drill 1.0|drill .5|drill .25|drill .125|drill .0625",
+  )
+}
+
+test "steps --decimal moves sizes that have no zero before the point" with scenarios {
+  expected = """
+    list "bits"
+      step 1: move "bits/.125 in" and the next 1 from line 4 to line 1, at the top
+      steps: 1, items to move: 2 of 5
+
+    """
+  with_tool(() => {
+    scenarios.write_file("bits", "bits/.5 in\nbits/.75 in\nbits/1 in\nbits/.125 in\nbits/.25 in\n")
+    expect run_command("steps bits --decimal --blocks") == CommandResult { stdout: expected }
+  })
+}
+
 test "report --decimal sets the old code's verdicts against that order" with scenarios {
   expected = """
     list "drills"
