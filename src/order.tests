@@ -238,6 +238,35 @@ test "measurements go by their exact value, among whole numbers" {
   expect rises_with_decimals(["1{zeros}", "1{zeros}.25", "1{zeros}.5", "1{zeros}1.1"])
 }
 
+// A size in hundredths, and whether it's written with any zero before its point.
+type Hundredths = (i8, Bool)
+
+fn written(size: Hundredths) -> Text {
+  (value, has_zero) = size
+  digits = Int(value).abs().zero_pad(if has_zero { 3 } else { 2 })
+  "{if value < 0 { "-" } else { "" }}{digits[..digits.size - 2]}.{digits[digits.size - 2..]}"
+}
+
+test "sizes go by their value, whether or not a zero stands before the point" (
+  sizes: List<Hundredths>,
+) {
+  start = each("", "drill ", "t/", "x,", "1.5_")
+  end = each("", " in", ".jpg")
+  texts = sizes.sorted().map(size => "{start}{written(size)}{end}")
+  expect sorted_texts(texts.reversed(), true) == texts
+}
+
+test "a measurement reads the same without its zero, wherever a sign may stand" (
+  start: List<Fragment>,
+  first: Digit,
+  others: List<Digit>,
+  end: List<Fragment>,
+) {
+  head = spelled(start) + each(" ", "\t", "_", "(", "[", "=", "/", ",") + each("", "-", "+")
+  tail = ".{first}{number(others)}x{spelled(end)}"
+  expect name(head + tail, true).key == name("{head}0{tail}", true).key
+}
+
 test "what follows a measurement is never taken for more of its digits" {
   reading = Reading { ranking: Legacy.ranking(), is_decimal: true }
   (low, high) = each(("1", "1.01"), ("1.5", "1.59"), ("-1.01", "-1"), ("-1.59", "-1.5"))
