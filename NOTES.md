@@ -14,16 +14,17 @@
 8. A folder's files stay together: between two names that start with `trip/`, every name starts with `trip/` or with something that reads like it. The same goes for any folder.
 9. Making the steps one at a time, as worded, turns my saved list into the new order, touching as few items as possible. The undo steps bring back exactly my saved list.
 10. `replay` never loses, adds or alters a name, and never makes a step that doesn't fit.
-11. With `--decimal`, measurements go by their exact value, however many digits stand on either side of the point.
+11. With `--decimal`, measurements go by their exact value, however many digits stand on either side of the point, and whether or not a zero stands before it.
 12. With `--decimal`, the moves and the steps lead to the very list that `sort --decimal` prints, touching as few items as possible.
 13. `--decimal` changes only the new order, and never the old code's verdicts or the form of any output.
 14. Putting the same folder before every name in a list never changes its order, with or without `--decimal`.
 
 ## Other rules
-- `-` or `+` is a sign only when a digit follows it, and it starts the name or follows a space, a tab, a comma, `/`, `_`, `(`, `[` or `=`. So `temp -5`, `t/-5` and `x,-5` are negative, and `file-5` and `2027-01-06` aren't.
+- `-` or `+` is a sign only when a digit or a measurement follows it, and it starts the name or follows a space, a tab, a comma, `/`, `_`, `(`, `[` or `=`. So `temp -5`, `t/-5` and `x,-5` are negative, and `file-5` and `2027-01-06` aren't.
 - The separators are the space, the tab, `-`, `_`, `.` and `/`. Each `/` ends its run of them, and what follows it reads exactly as the start of a name does.
 - A comma is never part of a number, so `1,000` is before `999`. Without `--decimal`, nor is a point, so `1.9` is before `1.10`, and `1.5` is before `1.25`.
 - With `--decimal`, only a point with a digit directly on each side joins runs of digits. Exactly two joined runs are a measurement, whatever stands around them. So `v1.5`, `.1.5`, `1.5.` and `1.2.3..1.5` all hold 1.5, and `1,000.5` holds 1 and 0.5.
+- With `--decimal`, a point and one run of digits are a measurement too, if they start where a sign may stand, or right after a sign there. So `t -.5` reads like `t -0.5`, while `t.5` and `t-.5` hold 5.
 - Only 0 to 9 are digits. So the full-width `１０` is before `２`, as in the old code.
 - Moves start from the list as it's saved, and all the items come out before any goes back.
 - `steps` moves the very items that `moves` names, in the same order, even among repeated names. Each goes directly below the one that ends up directly above it, or to the top.

@@ -821,12 +821,12 @@ test "--decimal is exact, however many digits there are" with scenarios {
   )
 }
 
-test "--decimal leaves versions, dates, commas and lone points alone" with scenarios {
+test "--decimal leaves versions, dates, commas and last points alone" with scenarios {
   expect_sorted_as(
     "scan 2027.1.10|scan 1.10.1|scan .5|scan 2027.01.06|scan 2.5.jpg|scan 0.75|scan 5.|scan 3,25|"
       + "scan 3,5|scan 1.9.2|scan 2.25.jpg|scan 2.jpg",
-    "scan 0.75|scan 1.9.2|scan 1.10.1|scan 2.jpg|scan 2.25.jpg|scan 2.5.jpg|scan 3,5|scan 3,25|"
-      + "scan .5|scan 5.|scan 2027.01.06|scan 2027.1.10",
+    "scan .5|scan 0.75|scan 1.9.2|scan 1.10.1|scan 2.jpg|scan 2.25.jpg|scan 2.5.jpg|scan 3,5|"
+      + "scan 3,25|scan 5.|scan 2027.01.06|scan 2027.1.10",
     is_decimal: true,
   )
 }

@@ -42,8 +42,12 @@ fn simple_tokens(text: [u8], is_decimal: Bool, places: Int) -> List<Token> {
   var rest = text[text.skip(0, ascii_set(" \t"))..]
   var found = List<Token>(), previous: u8 = ' ', run = List<u8>()
   while rest.first() is some(first) {
-    has_sign = "+-".bytes.has(first) and " \t_([=,".bytes.has(previous)
-    unsigned = if has_sign { rest[1..] } else { rest }
+    may_have_sign = " \t_([=,".bytes.has(previous)
+    written = if may_have_sign and "+-".bytes.has(first) { rest[1..] } else { rest }
+    padded = concat(["0", written])
+    lacks_zero =
+      is_decimal and may_have_sign and written.starts_with(".") and joined_runs(padded).size == 2
+    unsigned = if lacks_zero { padded[..] } else { written }
     runs = joined_runs(unsigned)
     is_break = runs.is_empty() and " \t-_./".bytes.has(first)
     if not runs.is_empty() and is_letter(previous) { run.push(' ') }
@@ -65,7 +69,7 @@ fn simple_tokens(text: [u8], is_decimal: Bool, places: Int) -> List<Token> {
       }
 
       previous = '0'
-      rest = unsigned[runs.sum(digits => digits.size + 1) - 1..]
+      rest = rest.last_items(unsigned.size - (runs.sum(digits => digits.size + 1) - 1))
     } else {
       if is_break { run.push(first) } else { found.push(Token { rank: ranking[first] }) }
       previous = first

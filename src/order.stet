@@ -59,20 +59,36 @@ pub proof fn has_no_circles_or_ties(a: Name, b: Name, c: Name) {
 
 fn is_letter(byte: u8) -> Bool { byte.is_letter() or byte >= 128 }
 fn is_separator(byte: u8) -> Bool { byte is ' ' | '\t' | '-' | '_' | '.' | '/' }
-fn may_precede_sign(byte: u8) -> Bool { byte is ' ' | '\t' | '_' | '(' | '[' | '=' | ',' }
 
 // What follows a slash reads as the start of a name does.
 fn starts_name(name: [u8], at: Int) -> Bool { at == 0 or name[at - 1] == '/' }
 
-fn has_digit_next(name: [u8], at: Int) -> Bool { at + 1 < name.size and name[at + 1].is_digit() }
-
-fn is_sign(name: [u8], at: Int) -> Bool {
-  name[at] is '-' | '+'
-    and has_digit_next(name, at)
-    and (starts_name(name, at) or may_precede_sign(name[at - 1]))
+fn allows_sign(name: [u8], at: Int) -> Bool {
+  starts_name(name, at) or name[at - 1] is ' ' | '\t' | '_' | '(' | '[' | '=' | ','
 }
 
-fn is_in_gap(name: [u8], at: Int) -> Bool { is_separator(name[at]) and not is_sign(name, at) }
+fn has_digit_next(name: [u8], at: Int) -> Bool { at + 1 < name.size and name[at + 1].is_digit() }
+
+// Whether a measurement starts there with its point, as .25 does.
+fn is_leading_point(name: [u8], at: Int, reading: Reading) -> Bool {
+  reading.is_decimal
+    and has_digit_next(name, at)
+    and name[at] == '.'
+    and (allows_sign(name, at) or (name[at - 1] is '-' | '+' and allows_sign(name, at - 1)))
+    and not joins_digits(name, digits_end(name, at + 1))
+}
+
+fn is_sign(name: [u8], at: Int, reading: Reading) -> Bool {
+  name[at] is '-' | '+'
+    and allows_sign(name, at)
+    and (has_digit_next(name, at) or is_leading_point(name, at + 1, reading))
+}
+
+fn is_in_gap(name: [u8], at: Int, reading: Reading) -> Bool {
+  is_separator(name[at])
+    and not is_sign(name, at, reading)
+    and not is_leading_point(name, at, reading)
+}
 
 fn sort_key(name: [u8], reading: Reading) -> List<u8> {
   claim result == key_of(parts(name, reading))
@@ -81,24 +97,24 @@ fn sort_key(name: [u8], reading: Reading) -> List<u8> {
   while at < name.size {
     invariant is_boundary(name, at, reading) and key == key_of(parts_until(name, at, reading))
 
-    if name[at].is_digit() {
+    if name[at].is_digit() or is_leading_point(name, at, reading) {
       point = digits_end(name, at)
       end = if reading.is_decimal { decimal_end(name, at, point) } else { point }
       decimals = name[min(point + 1, end)..end]
-      has_minus = at > 0 and name[at - 1] == '-' and is_sign(name, at - 1)
+      has_minus = at > 0 and name[at - 1] == '-' and allows_sign(name, at - 1)
       key.push(reading.ranking['0'])
       add_number(edit key, name[at..point], decimals, has_minus)
       prove point == digits_stop(name, at)
       proof number_adds_its_key(name, at, reading)
       at = end
-    } else if is_in_gap(name, at) {
-      end = gap_end(name, at)
+    } else if is_in_gap(name, at, reading) {
+      end = gap_end(name, at, reading)
       is_indent = starts_name(name, at) and name[at..end].all(byte => byte is ' ' | '\t')
       if not is_indent { key.extend([reading.ranking[' '], gap_kind(name, at, end)]) }
       proof gap_adds_its_key(name, at, end, reading)
       at = end
     } else {
-      if not is_sign(name, at) { key.push(reading.ranking[name[at]]) }
+      if not is_sign(name, at, reading) { key.push(reading.ranking[name[at]]) }
       if is_letter(name[at]) and has_digit_next(name, at) {
         key.extend([reading.ranking[' '], plain_gap])
       }
@@ -126,9 +142,10 @@ fn joins_digits(name: [u8], at: Int) -> Bool {
   at > 0 and has_digit_next(name, at) and name[at] == '.' and name[at - 1].is_digit()
 }
 
-// Where a number ends, if name[start..point] is its whole part. It has a fraction only if exactly
-// two runs of digits are joined, since more are a version or a date.
+// Where a number ends, if name[start..point] is its whole part. If that has digits, it has a
+// fraction only if exactly two runs of digits are joined, since more are a version or a date.
 fn decimal_end(name: [u8], start: Int, point: Int) -> Int {
+  if start == point { return digits_end(name, point + 1) }
   if not joins_digits(name, point) or joins_digits(name, start - 1) { return point }
 
   end = digits_end(name, point + 1)
@@ -136,13 +153,13 @@ fn decimal_end(name: [u8], start: Int, point: Int) -> Int {
 }
 
 // A slash is the last byte of its gap.
-fn gap_end(name: [u8], start: Int) -> Int {
+fn gap_end(name: [u8], start: Int, reading: Reading) -> Int {
   require 0 <= start <= name.size
   claim start <= result <= name.size and not is_gap_at(name, result)
   claim every at in start..result { is_gap_at(name, at) }
 
   var end = start
-  while end < name.size and is_in_gap(name, end) {
+  while end < name.size and is_in_gap(name, end, reading) {
     if name[end] == '/' { return end + 1 }
     end += 1
   }

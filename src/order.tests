@@ -220,6 +220,10 @@ test "every short measurement and version has the place that the model gives it"
   expect_the_model_order(["0", "1", ".", "a"], 7, true)
 }
 
+test "every short run of signs, points and slashes has the place that the model gives it" {
+  expect_the_model_order(["5", ".", "-", "+", " ", ",", "/"], 5, each(false, true))
+}
+
 test "a shuffled list sorts the same" (spellings: List<List<Fragment>>, seed: u64) {
   is_decimal = each(false, true)
   var names = spellings.map(fragments => name(spelled(fragments), is_decimal))
@@ -281,11 +285,17 @@ test "zeros at a measurement's end don't count, so the rest and then the bytes d
   expect rises_with_decimals(["-0.01 z", "0 a", "-0.0 b", "+0.00 c", "-0 d"])
 }
 
-test "a decimal point needs a digit on each side, and a comma isn't one" {
-  expect rises_with_decimals([".5", ".25", "0.1", "5.", "5..5", "5. 25", "5.-30", "5.1"])
+test "a decimal point needs a digit after it, and a comma isn't one" {
+  expect rises_with_decimals(["0.1", ".25", ".5", "5.", "5..5", "5. 25", "5.-30", "5.1"])
   expect rises_with_decimals(["scan 2.jpg", "scan 2.25.jpg", "scan 2.5.jpg", "scan 3.jpg"])
   expect rises_with_decimals(["3,5", "3,25", "3,000100.25", "3,100.5", "3.1"])
   expect rises_with_decimals(["backup 2.25z", "backup 2.7z", "section 1.10", "section 1.9"])
+}
+
+test "any other point before a number is still a separator" {
+  expect rises_with_decimals(["t 1", "t.5", "t-.6", "t..7", "t --.8", "t . 9", "t.25"])
+  expect rises_with_decimals([".1.2.3", ".1.25", "-.1.3", ".1.5", ".2.1", "0"])
+  expect rises_with_decimals(["t:.5", "t:.25", "t:0"]) and rises_with_decimals(["t+.5", "t+.25"])
 }
 
 test "three or more joined runs go piece by piece" {
