@@ -64,6 +64,15 @@ shuffled = random.sample(ordered, len(ordered))
 assert run(["sort", "--decimal"], shuffled) == ordered
 assert after_moves(shuffled, run(["moves", "--decimal"], shuffled)) == ordered
 
+# The same in a folder and after a comma, with no zero before any point.
+ordered = ["p/_q/x," + re.sub(r"^(-?)0\.", r"\1.", size) for size in ordered]
+assert run(["sort", "--decimal"], random.sample(ordered, len(ordered))) == ordered
+
+# Ten million digits after a leading point, and as many bytes of folders and of such measurements.
+sizes = ["/ " * 5_000_000, f"-.{zeros}.1", "-.5/" * 2_500_000, f"-.{zeros}1", f"-.{zeros}"]
+sizes += [f".{zeros}09", f"+.{zeros}1", ".5 " * 3_000_000]
+assert run(["sort", "--decimal"], sizes[::-1]) == sizes
+
 # These are evenly spaced round the 32-bit wrap, so the old code puts each before the next `half`
 # of them, going round. A triple is then a circle unless one of its names is before both others.
 half = 2500
