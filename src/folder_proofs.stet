@@ -1,32 +1,111 @@
-// Why a folder's files stay together. Their parts all start with the folder's, so the parts of any
-// name between two of them do too, and that name can be cut at a slash to read like the folder.
+// Why a name reads the same in a folder, and why a folder's files stay together. Their parts all
+// start with the folder's, so the parts of any name between two of them do too, and that name can
+// be cut at a slash to read like the folder.
 part of order
 
-// Whatever follows a folder's last slash in the same gap changes nothing.
-proof fn folder_ends_with_its_gap(folder: [u8], name: [u8], start: Int, reading: Reading) {
-  require is_folder(folder), folder.is_prefix_of(name), 0 <= start < folder.size
-  require not is_gap_at(name, start - 1), every at in start..folder.size { is_gap_at(name, at) }
+proof fn folder_reads_the_same(folder: [u8], path: [u8], reading: Reading) {
+  require is_folder(folder), folder.is_prefix_of(path)
 
-  claim parts(folder, reading) == parts_until(name, start, reading) + [gap_part(:folder, reading)]
+  claim parts_until(path, folder.size, reading) == parts(folder, reading)
 
-  same_start_has_same_parts(folder, name, start, reading)
+  same_start_has_same_parts(folder, path, folder.size, reading)
 }
 
-proof fn files_start_with_their_folder(folder: [u8], name: [u8], end: Int, reading: Reading) {
-  require is_folder(folder), folder.is_prefix_of(name), folder.size <= end <= name.size
+// Whether `path` is a folder of `cut` bytes, and then `name`.
+spec fn is_path_to(path: [u8], cut: Int, name: [u8]) -> Bool {
+  is_after_slash(path, cut)
+    and path.size == cut + name.size
+    and every at in 0..name.size { path[cut + at] == name[at] }
+}
+
+proof fn digits_follow_the_folder(path: [u8], cut: Int, name: [u8], at: Int) {
+  require is_path_to(path, cut, name), 0 <= at
+
+  claim digits_start(path, cut + at) == cut + digits_start(name, at)
+  claim digits_stop(path, cut + at) == cut + digits_stop(name, at)
+}
+
+proof fn points_follow_the_folder(path: [u8], cut: Int, name: [u8], at: Int, reading: Reading) {
+  require is_path_to(path, cut, name), -1 <= at
+
+  claim is_inner_point_at(path, cut + at, reading) == is_inner_point_at(name, at, reading)
+  claim is_leading_point_at(path, cut + at, reading) == is_leading_point_at(name, at, reading)
+
+  if at >= 0 {
+    digits_follow_the_folder(path, cut, name, at)
+    digits_follow_the_folder(path, cut, name, at + 1)
+  }
+}
+
+proof fn signs_follow_the_folder(path: [u8], cut: Int, name: [u8], at: Int, reading: Reading) {
+  require is_path_to(path, cut, name), 0 <= at
+
+  claim is_sign_at(path, cut + at, reading) == is_sign_at(name, at, reading)
+  claim is_gap_at(path, cut + at, reading) == is_gap_at(name, at, reading)
+
+  points_follow_the_folder(path, cut, name, at, reading)
+  points_follow_the_folder(path, cut, name, at + 1, reading)
+}
+
+proof fn gaps_follow_the_folder(path: [u8], cut: Int, name: [u8], end: Int, reading: Reading) {
+  require is_path_to(path, cut, name), 0 < end
   decreases end
 
-  claim parts(folder, reading).is_prefix_of(parts_until(name, end, reading))
+  claim gap_start(path, cut + end, reading) == cut + gap_start(name, end, reading)
 
-  if is_digit_at(name, end - 1) {
-    files_start_with_their_folder(folder, name, number_start(name, end, reading), reading)
-  } else if not is_gap_at(name, end - 1) {
-    files_start_with_their_folder(folder, name, end - 1, reading)
-  } else if gap_start(name, end) >= folder.size {
-    files_start_with_their_folder(folder, name, gap_start(name, end), reading)
-  } else {
-    folder_ends_with_its_gap(folder, name, gap_start(name, end), reading)
+  if end > 1 {
+    signs_follow_the_folder(path, cut, name, end - 1, reading)
+    signs_follow_the_folder(path, cut, name, end - 2, reading)
+    gaps_follow_the_folder(path, cut, name, end - 1, reading)
   }
+}
+
+proof fn numbers_follow_the_folder(path: [u8], cut: Int, name: [u8], end: Int, reading: Reading) {
+  require is_path_to(path, cut, name), is_digit_at(name, end - 1)
+
+  spec start = number_start(name, end, reading)
+  claim number_start(path, cut + end, reading) == cut + start
+  claim number_at(path, cut + start, reading) == number_at(name, start, reading)
+
+  run = digits_start(name, end)
+  point = digits_stop(name, start)
+  digits_follow_the_folder(path, cut, name, end)
+  points_follow_the_folder(path, cut, name, run - 1, reading)
+  if run > 0 { digits_follow_the_folder(path, cut, name, run - 1) }
+  digits_follow_the_folder(path, cut, name, start)
+  points_follow_the_folder(path, cut, name, point, reading)
+  digits_follow_the_folder(path, cut, name, point + 1)
+  prove path[cut + start..cut + point] == name[start..point]
+}
+
+proof fn parts_follow_the_folder(path: [u8], cut: Int, name: [u8], end: Int, reading: Reading) {
+  require is_path_to(path, cut, name), 0 <= end <= name.size
+  decreases end
+
+  claim parts_until(path, cut + end, reading)
+    == parts_until(path, cut, reading) + parts_until(name, end, reading)
+
+  if end > 0 {
+    signs_follow_the_folder(path, cut, name, end - 1, reading)
+    if is_digit_at(name, end - 1) {
+      numbers_follow_the_folder(path, cut, name, end, reading)
+      parts_follow_the_folder(path, cut, name, number_start(name, end, reading), reading)
+    } else if is_gap_at(name, end - 1, reading) {
+      gaps_follow_the_folder(path, cut, name, end, reading)
+      parts_follow_the_folder(path, cut, name, gap_start(name, end, reading), reading)
+    } else {
+      parts_follow_the_folder(path, cut, name, end - 1, reading)
+    }
+  }
+}
+
+proof fn files_start_with_their_folder(folder: [u8], path: [u8], reading: Reading) {
+  require is_folder(folder), folder.is_prefix_of(path)
+
+  claim parts(folder, reading).is_prefix_of(parts(path, reading))
+
+  folder_reads_the_same(folder, path, reading)
+  parts_only_grow(path, folder.size, path.size, reading)
 }
 
 // Whether each part's rank tells if it's a number, a gap or neither, and each number is in its
@@ -47,8 +126,8 @@ proof fn parts_are_told_apart(name: [u8], end: Int, reading: Reading) {
 
   if is_digit_at(name, end - 1) {
     parts_are_told_apart(name, number_start(name, end, reading), reading)
-  } else if is_gap_at(name, end - 1) {
-    parts_are_told_apart(name, gap_start(name, end), reading)
+  } else if is_gap_at(name, end - 1, reading) {
+    parts_are_told_apart(name, gap_start(name, end, reading), reading)
   } else if end > 0 {
     parts_are_told_apart(name, end - 1, reading)
   }
@@ -92,14 +171,12 @@ proof fn a_folder_gap_ends_a_folder(name: [u8], end: Int, list: [Part], reading:
 
   if is_digit_at(name, end - 1) {
     a_folder_gap_ends_a_folder(name, number_start(name, end, reading), list, reading)
-  } else if not is_gap_at(name, end - 1) {
+  } else if not is_gap_at(name, end - 1, reading) {
     a_folder_gap_ends_a_folder(name, end - 1, list, reading)
-  } else if list.size <= parts_until(name, gap_start(name, end), reading).size {
-    a_folder_gap_ends_a_folder(name, gap_start(name, end), list, reading)
-  } else if name[end - 1] != '/' {
-    a_folder_gap_ends_a_folder(name, end - 1, list, reading)
+  } else if list.size <= parts_until(name, gap_start(name, end, reading), reading).size {
+    a_folder_gap_ends_a_folder(name, gap_start(name, end, reading), list, reading)
   } else {
     // This slash is where the name is cut.
-    folder_ends_with_its_gap(name[..end], name, gap_start(name, end), reading)
+    folder_reads_the_same(name[..end], name, reading)
   }
 }

@@ -154,9 +154,9 @@ fn decimal_end(name: [u8], start: Int, point: Int) -> Int {
 
 // A slash is the last byte of its gap.
 fn gap_end(name: [u8], start: Int, reading: Reading) -> Int {
-  require 0 <= start <= name.size
-  claim start <= result <= name.size and not is_gap_at(name, result)
-  claim every at in start..result { is_gap_at(name, at) }
+  require 0 <= start < name.size, is_in_gap(name, start, reading)
+  claim start < result <= name.size and not continues_gap(name, result, reading)
+  claim every at in start + 1..result { continues_gap(name, at, reading) }
 
   var end = start
   while end < name.size and is_in_gap(name, end, reading) {

@@ -15,8 +15,8 @@ spec fn is_boundary(name: [u8], at: Int, reading: Reading) -> Bool {
   0 <= at <= name.size
     and not (is_digit_at(name, at - 1) and is_digit_at(name, at))
     and not is_point_at(name, at - 1, reading)
-    and not is_point_at(name, at, reading)
-    and not (is_gap_at(name, at - 1) and is_gap_at(name, at))
+    and not is_inner_point_at(name, at, reading)
+    and not continues_gap(name, at, reading)
 }
 
 spec fn unpadded(digits: [u8]) -> [u8] {
@@ -111,12 +111,13 @@ proof fn number_adds_its_key(name: [u8], start: Int, reading: Reading) {
 }
 
 proof fn gap_adds_its_key(name: [u8], start: Int, end: Int, reading: Reading) {
-  require 0 <= start < end <= name.size, not is_gap_at(name, start - 1)
-  require every at in start..end { is_gap_at(name, at) }
+  require 0 <= start < end <= name.size
+  require is_gap_at(name, start, reading), not continues_gap(name, start, reading)
+  require every at in start + 1..end { continues_gap(name, at, reading) }
 
   claim key_of(parts_until(name, end, reading))
     == key_of(parts_until(name, start, reading))
-      + if start == 0 and is_indent_until(name, end) {
+      + if is_indent(name, start, end) {
         []
       } else {
         [reading.ranking[' '], gap_key(gap_at(name, start, end))]
@@ -124,11 +125,11 @@ proof fn gap_adds_its_key(name: [u8], start: Int, end: Int, reading: Reading) {
 }
 
 proof fn character_adds_its_key(name: [u8], at: Int, reading: Reading) {
-  require 0 <= at < name.size, not is_digit_at(name, at), not is_gap_at(name, at)
+  require 0 <= at < name.size, not is_digit_at(name, at), not is_gap_at(name, at, reading)
 
   claim key_of(parts_until(name, at + 1, reading))
     == key_of(parts_until(name, at, reading))
-      + (if is_sign_at(name, at) { [] } else { [reading.ranking[name[at]]] })
+      + (if is_sign_at(name, at, reading) { [] } else { [reading.ranking[name[at]]] })
       + (if is_letter_at(name, at) and is_digit_at(name, at + 1) {
         [reading.ranking[' '], plain_gap]
       } else {
@@ -149,6 +150,14 @@ proof fn key_only_grows(list: [Part], count: Int) {
   if count < list.size { key_only_grows(list[..list.size - 1], count) }
 }
 
+proof fn keys_join(head: [Part], tail: [Part]) {
+  decreases tail.size
+
+  claim key_of(head + tail) == key_of(head) + key_of(tail)
+
+  if tail.size > 0 { keys_join(head, tail[..tail.size - 1]) }
+}
+
 proof fn parts_only_grow(name: [u8], at: Int, end: Int, reading: Reading) {
   require is_boundary(name, at, reading), at <= end <= name.size
   decreases end
@@ -158,18 +167,72 @@ proof fn parts_only_grow(name: [u8], at: Int, end: Int, reading: Reading) {
   if at < end {
     if is_digit_at(name, end - 1) {
       parts_only_grow(name, at, number_start(name, end, reading), reading)
-    } else if is_gap_at(name, end - 1) {
-      parts_only_grow(name, at, gap_start(name, end), reading)
+    } else if is_gap_at(name, end - 1, reading) {
+      parts_only_grow(name, at, gap_start(name, end, reading), reading)
     } else {
       parts_only_grow(name, at, end - 1, reading)
     }
   }
 }
 
+// Whether two names are the same up to `end`, and in whatever beyond it decides how that reads.
+spec fn start_alike(a: [u8], b: [u8], end: Int, reading: Reading) -> Bool {
+  is_boundary(a, end, reading)
+    and is_boundary(b, end, reading)
+    and (every at in 0..end { a[at] == b[at] })
+    and (is_after_slash(a, end)
+      or (starts_number(a, end, reading) == starts_number(b, end, reading)
+        and is_letter_at(a, end) == is_letter_at(b, end)
+        and is_joint_at(a, end) == is_joint_at(b, end)))
+}
+
+proof fn same_start_has_same_point(a: [u8], b: [u8], end: Int, at: Int, reading: Reading) {
+  require start_alike(a, b, end, reading), at < end
+
+  claim is_inner_point_at(a, at, reading) == is_inner_point_at(b, at, reading)
+  claim is_leading_point_at(a, at, reading) == is_leading_point_at(b, at, reading)
+
+  if 0 <= at < end - 1 {
+    prove digits_start(a, at) == digits_start(b, at)
+    prove digits_stop(a, at + 1) == digits_stop(b, at + 1) <= end
+  }
+}
+
+proof fn same_start_has_same_gap(a: [u8], b: [u8], end: Int, at: Int, reading: Reading) {
+  require start_alike(a, b, end, reading), at < end
+
+  claim starts_number(a, at, reading) == starts_number(b, at, reading)
+  claim is_gap_at(a, at, reading) == is_gap_at(b, at, reading)
+
+  same_start_has_same_point(a, b, end, at - 1, reading)
+  same_start_has_same_point(a, b, end, at, reading)
+  if at + 1 < end { same_start_has_same_point(a, b, end, at + 1, reading) }
+}
+
+proof fn same_start_has_same_gap_start(a: [u8], b: [u8], end: Int, at: Int, reading: Reading) {
+  require start_alike(a, b, end, reading), at <= end
+  decreases at
+
+  claim gap_start(a, at, reading) == gap_start(b, at, reading)
+
+  same_start_has_same_gap(a, b, end, at - 1, reading)
+  same_start_has_same_gap(a, b, end, at - 2, reading)
+  if at > 0 { same_start_has_same_gap_start(a, b, end, at - 1, reading) }
+}
+
+proof fn shorter_start_is_alike(a: [u8], b: [u8], end: Int, at: Int, reading: Reading) {
+  require start_alike(a, b, end, reading), is_boundary(a, at, reading), at < end
+
+  claim start_alike(a, b, at, reading)
+
+  same_start_has_same_point(a, b, end, at - 1, reading)
+  same_start_has_same_point(a, b, end, at, reading)
+  same_start_has_same_gap(a, b, end, at - 1, reading)
+  same_start_has_same_gap(a, b, end, at, reading)
+}
+
 proof fn same_start_has_same_number(a: [u8], b: [u8], end: Int, reading: Reading) {
-  require 0 <= end <= a.size, end <= b.size, every at in 0..end { a[at] == b[at] }
-  require is_digit_at(a, end - 1), is_joint_at(a, end) == is_joint_at(b, end)
-  require is_boundary(a, end, reading), is_boundary(b, end, reading)
+  require start_alike(a, b, end, reading), is_digit_at(a, end - 1)
 
   spec start = number_start(a, end, reading)
   claim number_start(b, end, reading) == start
@@ -179,28 +242,28 @@ proof fn same_start_has_same_number(a: [u8], b: [u8], end: Int, reading: Reading
   run = digits_start(a, end)
   prove digits_start(b, end) == run
   prove digits_stop(a, run) == end and digits_stop(b, run) == end
+  same_start_has_same_point(a, b, end, run - 1, reading)
 }
 
 proof fn same_start_has_same_parts(a: [u8], b: [u8], end: Int, reading: Reading) {
-  require 0 <= end <= a.size, end <= b.size, every at in 0..end { a[at] == b[at] }
-  require is_digit_at(a, end) == is_digit_at(b, end)
-  require is_letter_at(a, end) == is_letter_at(b, end)
-  require is_joint_at(a, end) == is_joint_at(b, end)
-  require is_boundary(a, end, reading), is_boundary(b, end, reading)
+  require start_alike(a, b, end, reading)
   decreases end
 
   claim parts_until(a, end, reading) == parts_until(b, end, reading)
 
+  same_start_has_same_gap(a, b, end, end - 1, reading)
   if is_digit_at(a, end - 1) {
     start = number_start(a, end, reading)
     same_start_has_same_number(a, b, end, reading)
+    shorter_start_is_alike(a, b, end, start, reading)
     same_start_has_same_parts(a, b, start, reading)
-  } else if is_gap_at(a, end - 1) {
-    start = gap_start(a, end)
-    prove every at in 0..end { is_gap_at(a, at) == is_gap_at(b, at) }
-    prove gap_start(b, end) == start
+  } else if is_gap_at(a, end - 1, reading) {
+    start = gap_start(a, end, reading)
+    same_start_has_same_gap_start(a, b, end, end, reading)
+    shorter_start_is_alike(a, b, end, start, reading)
     same_start_has_same_parts(a, b, start, reading)
   } else if end > 0 {
+    shorter_start_is_alike(a, b, end, end - 1, reading)
     same_start_has_same_parts(a, b, end - 1, reading)
   }
 }
@@ -315,6 +378,13 @@ proof fn lower_part_decides(head: [u8], a: [u8], b: [u8], at: Int, a_key: [u8], 
   less_past(a_key, b_key, head.size + at)
 }
 
+proof fn shared_head_decides_nothing(head: [u8], a: [u8], b: [u8]) {
+  claim (head + a).less(head + b) == a.less(b)
+  claim (head + a == head + b) == (a == b)
+
+  less_past(head + a, head + b, head.size)
+}
+
 proof fn keys_go_by_parts(a: [Part], b: [Part], at: Int) {
   require goes_first_at(a, b, at)
 
@@ -366,8 +436,8 @@ proof fn only_points_change_parts(name: [u8], end: Int, reading: Reading) {
 
   if is_digit_at(name, end - 1) {
     only_points_change_parts(name, digits_start(name, end), reading)
-  } else if is_gap_at(name, end - 1) {
-    only_points_change_parts(name, gap_start(name, end), reading)
+  } else if is_gap_at(name, end - 1, reading) {
+    only_points_change_parts(name, gap_start(name, end, reading), reading)
   } else if end > 0 {
     only_points_change_parts(name, end - 1, reading)
   }

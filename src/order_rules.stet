@@ -2,7 +2,7 @@
 // parts, and two names go by the first part in which they differ.
 part of order
 
-// A number, a gap or another character. A gap is a run of separators.
+// A number, a gap or another character. A gap is a run of separators, which ends at any slash.
 spec data Part { rank: u8, number: Number? = none, gap: Gap? = none }
 
 // `decimals` are the digits after the point. A spec's Int has no limit, so a number is exact at any
@@ -26,11 +26,11 @@ spec fn parts_until(name: [u8], end: Int, reading: Reading) -> [Part] {
     return parts_until(name, start, reading) + [Part { rank: reading.ranking['0'], number }]
   }
 
-  if is_gap_at(name, end - 1) {
-    // Spaces and tabs at the start don't count. If the gap goes on, they don't change its kind.
-    if is_indent_until(name, end) { return [] }
-
-    start = gap_start(name, end)
+  if is_gap_at(name, end - 1, reading) {
+    // Spaces and tabs at the start, or after a slash, don't count. If the gap goes on, they don't
+    // change its kind.
+    start = gap_start(name, end, reading)
+    if is_indent(name, start, end) { return parts_until(name, start, reading) }
     return parts_until(name, start, reading) + [gap_part(gap_at(name, start, end), reading)]
   }
 
@@ -42,14 +42,14 @@ spec fn gap_part(gap: Gap, reading: Reading) -> Part { Part { rank: reading.rank
 spec fn gap_at(name: [u8], start: Int, end: Int) -> Gap {
   require 0 <= start < end <= name.size
 
-  if any at in start..end { name[at] == '/' } { return :folder }
+  if name[end - 1] == '/' { return :folder }
   if name[end - 1] == '.' and is_letter_at(name, end) { :extension } else { :plain }
 }
 
 spec fn character_parts(name: [u8], at: Int, reading: Reading) -> [Part] {
   require 0 <= at < name.size
 
-  if is_sign_at(name, at) { return [] }
+  if is_sign_at(name, at, reading) { return [] }
 
   // A number right after a letter reads as if a space stood before it.
   character = Part { rank: reading.ranking[name[at]] }
@@ -70,28 +70,46 @@ spec fn is_separator_at(name: [u8], at: Int) -> Bool {
   0 <= at < name.size and name[at] is ' ' | '\t' | '-' | '_' | '.' | '/'
 }
 
-spec fn is_sign_at(name: [u8], at: Int) -> Bool {
-  0 <= at < name.size
-    and name[at] is '-' | '+'
-    and is_digit_at(name, at + 1)
-    and (at == 0 or name[at - 1] is ' ' | '\t' | '_' | '(' | '[' | '=')
+spec fn is_after_slash(name: [u8], at: Int) -> Bool { 0 < at <= name.size and name[at - 1] == '/' }
+
+spec fn sign_may_stand_at(name: [u8], at: Int) -> Bool {
+  at == 0
+    or (0 < at <= name.size and name[at - 1] is ' ' | '\t' | '_' | '(' | '[' | '=' | '/' | ',')
 }
 
-spec fn is_gap_at(name: [u8], at: Int) -> Bool {
-  is_separator_at(name, at) and not is_sign_at(name, at)
+// Whether that's a sign, provided that a number follows it.
+spec fn may_be_sign_at(name: [u8], at: Int) -> Bool {
+  0 <= at < name.size and name[at] is '-' | '+' and sign_may_stand_at(name, at)
 }
 
-spec fn is_indent_until(name: [u8], end: Int) -> Bool {
-  end <= name.size and every at in 0..end { name[at] is ' ' | '\t' }
+spec fn is_sign_at(name: [u8], at: Int, reading: Reading) -> Bool {
+  may_be_sign_at(name, at) and starts_number(name, at + 1, reading)
+}
+
+spec fn is_gap_at(name: [u8], at: Int, reading: Reading) -> Bool {
+  is_separator_at(name, at)
+    and not is_sign_at(name, at, reading)
+    and not is_leading_point_at(name, at, reading)
+}
+
+// Whether the byte there is in the same gap as the one before it.
+spec fn continues_gap(name: [u8], at: Int, reading: Reading) -> Bool {
+  is_gap_at(name, at - 1, reading) and is_gap_at(name, at, reading) and not is_after_slash(name, at)
+}
+
+spec fn is_indent(name: [u8], start: Int, end: Int) -> Bool {
+  require 0 <= start <= end <= name.size
+
+  (start == 0 or is_after_slash(name, start)) and every at in start..end { name[at] is ' ' | '\t' }
 }
 
 // Where the gap that ends at `end` begins.
-spec fn gap_start(name: [u8], end: Int) -> Int {
+spec fn gap_start(name: [u8], end: Int, reading: Reading) -> Int {
   decreases end
-  claim result <= end and (end < 0 or result >= 0) and not is_gap_at(name, result - 1)
-  claim every at in result..end { is_gap_at(name, at) }
+  claim result < end and (end <= 0 or result >= 0) and not continues_gap(name, result, reading)
+  claim every at in result + 1..end { continues_gap(name, at, reading) }
 
-  if is_gap_at(name, end - 1) { gap_start(name, end - 1) } else { end }
+  if continues_gap(name, end - 1, reading) { gap_start(name, end - 1, reading) } else { end - 1 }
 }
 
 // Where the digits that end at `end` begin.
@@ -118,11 +136,24 @@ spec fn is_joint_at(name: [u8], at: Int) -> Bool {
 }
 
 // Whether that's a decimal point, which it isn't if either run is joined to a third.
-spec fn is_point_at(name: [u8], at: Int, reading: Reading) -> Bool {
+spec fn is_inner_point_at(name: [u8], at: Int, reading: Reading) -> Bool {
   reading.is_decimal
     and is_joint_at(name, at)
     and not is_joint_at(name, digits_start(name, at) - 1)
     and not is_joint_at(name, digits_stop(name, at + 1))
+}
+
+// Whether there's a decimal point with no zero before it.
+spec fn is_leading_point_at(name: [u8], at: Int, reading: Reading) -> Bool {
+  reading.is_decimal
+    and (sign_may_stand_at(name, at) or may_be_sign_at(name, at - 1))
+    and is_digit_at(name, at + 1)
+    and name[at] == '.'
+    and not is_joint_at(name, digits_stop(name, at + 1))
+}
+
+spec fn is_point_at(name: [u8], at: Int, reading: Reading) -> Bool {
+  is_inner_point_at(name, at, reading) or is_leading_point_at(name, at, reading)
 }
 
 // Where the number that ends at `end` begins.
@@ -138,13 +169,13 @@ spec fn number_end(name: [u8], start: Int, reading: Reading) -> Int {
 }
 
 spec fn starts_number(name: [u8], at: Int, reading: Reading) -> Bool {
-  is_digit_at(name, at) and not is_digit_at(name, at - 1) and not is_point_at(name, at - 1, reading)
+  (is_digit_at(name, at) or is_leading_point_at(name, at, reading))
+    and not is_digit_at(name, at - 1)
+    and not is_point_at(name, at - 1, reading)
 }
 
 spec fn has_minus_before(name: [u8], start: Int) -> Bool {
-  0 < start <= name.size
-    and name[start - 1] == '-'
-    and (start == 1 or name[start - 2] is ' ' | '\t' | '_' | '(' | '[' | '=')
+  may_be_sign_at(name, start - 1) and name[start - 1] == '-'
 }
 
 spec fn number_at(name: [u8], start: Int, reading: Reading) -> Number {
@@ -285,6 +316,20 @@ pub proof fn only_equal_values_read_alike(a: Number, b: Number) {
   shortest_numbers_are_told_apart(shortest(a), shortest(b))
 }
 
+// Where a sign may stand, or right after one, a measurement keeps its value without its zero.
+pub proof fn a_zero_before_the_point_adds_nothing(head: [u8], tail: [u8], reading: Reading) {
+  spec padded = head + ['0'] + tail
+  spec start = head.size
+
+  require sign_may_stand_at(head, start) or may_be_sign_at(head, start - 1)
+  require is_inner_point_at(padded, start + 1, reading)
+
+  claim starts_number(head + tail, start, reading) and starts_number(padded, start, reading)
+  claim number_at(head + tail, start, reading) == number_at(padded, start, reading)
+
+  prove digits_stop(head + tail, start + 1) + 1 == digits_stop(padded, start + 2)
+}
+
 // Item 2 comes before item 10, whether or not either has a space between the word and its number.
 pub proof fn a_space_does_not_hide_a_number(
   word: [u8],
@@ -315,7 +360,7 @@ spec fn starts_with_whole(name: [u8], start: [u8], reading: Reading) -> Bool {
     and not (reading.is_decimal and is_joint_at(name, start.size))
 }
 
-// The next five show that real names meet those conditions, whatever else they end with.
+// The next eight show that real names meet those conditions, whatever else they end with.
 pub proof fn case_does_not_hide_a_number(a: CName, b: CName, reading: Reading) {
   require starts_with_whole(a, "Item 2", reading), starts_with_whole(b, "item 10", reading)
   require reading.ranking['I'] == reading.ranking['i']
@@ -350,6 +395,22 @@ pub proof fn a_negative_number_goes_first(a: CName, b: CName, reading: Reading) 
   numbers_go_by_value_after_like_parts(a, 3, b, 2, reading)
 }
 
+pub proof fn a_minus_counts_after_a_comma(a: CName, b: CName, reading: Reading) {
+  require starts_with_whole(a, "x,-5", reading), starts_with_whole(b, "x,-1", reading)
+
+  claim Name(a, reading) < Name(b, reading)
+
+  numbers_go_by_value(a, b, 3, reading)
+}
+
+pub proof fn a_minus_counts_after_a_slash(a: CName, b: CName, reading: Reading) {
+  require starts_with_whole(a, "t/-5", reading), starts_with_whole(b, "t/-1", reading)
+
+  claim Name(a, reading) < Name(b, reading)
+
+  numbers_go_by_value(a, b, 3, reading)
+}
+
 pub proof fn a_smaller_drill_goes_first(a: CName, b: CName, reading: Reading) {
   require reading.is_decimal
   require starts_with_whole(a, "0.125", reading), starts_with_whole(b, "0.5", reading)
@@ -357,6 +418,16 @@ pub proof fn a_smaller_drill_goes_first(a: CName, b: CName, reading: Reading) {
   claim Name(a, reading) < Name(b, reading)
 
   numbers_go_by_value(a, b, 0, reading)
+}
+
+pub proof fn a_missing_zero_does_not_hide_a_size(a: CName, b: CName, c: CName, reading: Reading) {
+  require reading.is_decimal, starts_with_whole(a, "-.5", reading)
+  require starts_with_whole(b, "0.125", reading), starts_with_whole(c, ".25", reading)
+
+  claim Name(a, reading) < Name(b, reading) < Name(c, reading)
+
+  numbers_go_by_value_after_like_parts(a, 1, b, 0, reading)
+  numbers_go_by_value(b, c, 0, reading)
 }
 
 pub proof fn a_version_goes_piece_by_piece(a: CName, b: CName, reading: Reading) {
@@ -399,11 +470,29 @@ pub proof fn characters_keep_their_ranks(a: CName, b: CName, reading: Reading) {
 
 spec fn is_folder(name: [u8]) -> Bool { name.size > 0 and name[name.size - 1] == '/' }
 
+// What follows a slash reads exactly as the start of a name does, and changes nothing before it.
+pub proof fn a_name_reads_the_same_in_a_folder(folder: [u8], name: [u8], reading: Reading) {
+  require is_folder(folder)
+
+  claim parts(folder + name, reading) == parts(folder, reading) + parts(name, reading)
+
+  folder_reads_the_same(folder, folder + name, reading)
+  parts_follow_the_folder(folder + name, folder.size, name, name.size, reading)
+}
+
 // Two names keep their order when the same folder is put before both.
 pub proof fn a_shared_folder_changes_no_order(folder: [u8], a: [u8], b: [u8], reading: Reading) {
   require is_folder(folder)
 
   claim precedes(folder + a, folder + b, reading) == precedes(a, b, reading)
+
+  start = parts(folder, reading)
+  a_name_reads_the_same_in_a_folder(folder, a, reading)
+  a_name_reads_the_same_in_a_folder(folder, b, reading)
+  keys_join(start, parts(a, reading))
+  keys_join(start, parts(b, reading))
+  shared_head_decides_nothing(key_of(start), key_of(parts(a, reading)), key_of(parts(b, reading)))
+  shared_head_decides_nothing(folder, a, b)
 }
 
 // Whether a name starts with a folder that has these parts.
@@ -438,8 +527,8 @@ pub proof fn a_folder_stays_together(
 
   start = parts(folder, reading)
   if not precedes(middle, first, reading) and not precedes(last, middle, reading) {
-    files_start_with_their_folder(folder, first, first.size, reading)
-    files_start_with_their_folder(folder, last, last.size, reading)
+    files_start_with_their_folder(folder, first, reading)
+    files_start_with_their_folder(folder, last, reading)
     parts_are_told_apart(first, first.size, reading)
     parts_are_told_apart(middle, middle.size, reading)  // So the two can be compared at each part.
     middle_shares_the_start(
