@@ -30,11 +30,6 @@ proof fn points_follow_the_folder(path: [u8], cut: Int, name: [u8], at: Int, rea
 
   claim is_inner_point_at(path, cut + at, reading) == is_inner_point_at(name, at, reading)
   claim is_leading_point_at(path, cut + at, reading) == is_leading_point_at(name, at, reading)
-
-  if at >= 0 {
-    digits_follow_the_folder(path, cut, name, at)
-    digits_follow_the_folder(path, cut, name, at + 1)
-  }
 }
 
 proof fn signs_follow_the_folder(path: [u8], cut: Int, name: [u8], at: Int, reading: Reading) {
@@ -42,9 +37,6 @@ proof fn signs_follow_the_folder(path: [u8], cut: Int, name: [u8], at: Int, read
 
   claim is_sign_at(path, cut + at, reading) == is_sign_at(name, at, reading)
   claim is_gap_at(path, cut + at, reading) == is_gap_at(name, at, reading)
-
-  points_follow_the_folder(path, cut, name, at, reading)
-  points_follow_the_folder(path, cut, name, at + 1, reading)
 }
 
 proof fn gaps_follow_the_folder(path: [u8], cut: Int, name: [u8], end: Int, reading: Reading) {
@@ -53,11 +45,7 @@ proof fn gaps_follow_the_folder(path: [u8], cut: Int, name: [u8], end: Int, read
 
   claim gap_start(path, cut + end, reading) == cut + gap_start(name, end, reading)
 
-  if end > 1 {
-    signs_follow_the_folder(path, cut, name, end - 1, reading)
-    signs_follow_the_folder(path, cut, name, end - 2, reading)
-    gaps_follow_the_folder(path, cut, name, end - 1, reading)
-  }
+  if end > 1 { gaps_follow_the_folder(path, cut, name, end - 1, reading) }
 }
 
 proof fn numbers_follow_the_folder(path: [u8], cut: Int, name: [u8], end: Int, reading: Reading) {
@@ -71,11 +59,9 @@ proof fn numbers_follow_the_folder(path: [u8], cut: Int, name: [u8], end: Int, r
   point = digits_stop(name, start)
   digits_follow_the_folder(path, cut, name, end)
   points_follow_the_folder(path, cut, name, run - 1, reading)
-  if run > 0 { digits_follow_the_folder(path, cut, name, run - 1) }
   digits_follow_the_folder(path, cut, name, start)
   points_follow_the_folder(path, cut, name, point, reading)
   digits_follow_the_folder(path, cut, name, point + 1)
-  prove path[cut + start..cut + point] == name[start..point]
 }
 
 proof fn parts_follow_the_folder(path: [u8], cut: Int, name: [u8], end: Int, reading: Reading) {

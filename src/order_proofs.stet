@@ -105,7 +105,6 @@ proof fn number_adds_its_key(name: [u8], start: Int, reading: Reading) {
       )
 
   whole = name[start..digits_stop(name, start)]
-  number_is_one_part(name, start, reading)
   padding_adds_nothing(whole)
   value_has_one_spelling(unpadded(whole))
 }
@@ -135,10 +134,6 @@ proof fn character_adds_its_key(name: [u8], at: Int, reading: Reading) {
       } else {
         []
       })
-
-  before = parts_until(name, at, reading)
-  prove key_of(before + [Part { rank: reading.ranking[name[at]] }])
-    == key_of(before) + [reading.ranking[name[at]]]
 }
 
 proof fn key_only_grows(list: [Part], count: Int) {
@@ -191,11 +186,6 @@ proof fn same_start_has_same_point(a: [u8], b: [u8], end: Int, at: Int, reading:
 
   claim is_inner_point_at(a, at, reading) == is_inner_point_at(b, at, reading)
   claim is_leading_point_at(a, at, reading) == is_leading_point_at(b, at, reading)
-
-  if 0 <= at < end - 1 {
-    prove digits_start(a, at) == digits_start(b, at)
-    prove digits_stop(a, at + 1) == digits_stop(b, at + 1) <= end
-  }
 }
 
 proof fn same_start_has_same_gap(a: [u8], b: [u8], end: Int, at: Int, reading: Reading) {
@@ -205,8 +195,6 @@ proof fn same_start_has_same_gap(a: [u8], b: [u8], end: Int, at: Int, reading: R
   claim is_gap_at(a, at, reading) == is_gap_at(b, at, reading)
 
   same_start_has_same_point(a, b, end, at - 1, reading)
-  same_start_has_same_point(a, b, end, at, reading)
-  if at + 1 < end { same_start_has_same_point(a, b, end, at + 1, reading) }
 }
 
 proof fn same_start_has_same_gap_start(a: [u8], b: [u8], end: Int, at: Int, reading: Reading) {
@@ -216,7 +204,6 @@ proof fn same_start_has_same_gap_start(a: [u8], b: [u8], end: Int, at: Int, read
   claim gap_start(a, at, reading) == gap_start(b, at, reading)
 
   same_start_has_same_gap(a, b, end, at - 1, reading)
-  same_start_has_same_gap(a, b, end, at - 2, reading)
   if at > 0 { same_start_has_same_gap_start(a, b, end, at - 1, reading) }
 }
 
@@ -226,9 +213,6 @@ proof fn shorter_start_is_alike(a: [u8], b: [u8], end: Int, at: Int, reading: Re
   claim start_alike(a, b, at, reading)
 
   same_start_has_same_point(a, b, end, at - 1, reading)
-  same_start_has_same_point(a, b, end, at, reading)
-  same_start_has_same_gap(a, b, end, at - 1, reading)
-  same_start_has_same_gap(a, b, end, at, reading)
 }
 
 proof fn same_start_has_same_number(a: [u8], b: [u8], end: Int, reading: Reading) {
@@ -376,13 +360,6 @@ proof fn lower_part_decides(head: [u8], a: [u8], b: [u8], at: Int, a_key: [u8], 
   prove a_key[..head.size + at] == b_key[..head.size + at]
 
   less_past(a_key, b_key, head.size + at)
-}
-
-proof fn shared_head_decides_nothing(head: [u8], a: [u8], b: [u8]) {
-  claim (head + a).less(head + b) == a.less(b)
-  claim (head + a == head + b) == (a == b)
-
-  less_past(head + a, head + b, head.size)
 }
 
 proof fn keys_go_by_parts(a: [Part], b: [Part], at: Int) {

@@ -296,7 +296,7 @@ pub proof fn numbers_go_by_value_after_like_parts(
 
   // Each number adds one part to the shared start, and those two parts decide.
   number_is_one_part(a, a_start, reading)
-  number_is_one_part(b, b_start, reading)
+  number_is_one_part(b, b_start, reading)  // So both names have a part there.
   shortening_keeps_the_order(number_at(a, a_start, reading), number_at(b, b_start, reading))
   early_part_decides(
     a,
@@ -326,8 +326,6 @@ pub proof fn a_zero_before_the_point_adds_nothing(head: [u8], tail: [u8], readin
 
   claim starts_number(head + tail, start, reading) and starts_number(padded, start, reading)
   claim number_at(head + tail, start, reading) == number_at(padded, start, reading)
-
-  prove digits_stop(head + tail, start + 1) + 1 == digits_stop(padded, start + 2)
 }
 
 // Item 2 comes before item 10, whether or not either has a space between the word and its number.
@@ -486,13 +484,12 @@ pub proof fn a_shared_folder_changes_no_order(folder: [u8], a: [u8], b: [u8], re
 
   claim precedes(folder + a, folder + b, reading) == precedes(a, b, reading)
 
+  // Both keys start with the folder's, and go on as they did without it.
   start = parts(folder, reading)
   a_name_reads_the_same_in_a_folder(folder, a, reading)
   a_name_reads_the_same_in_a_folder(folder, b, reading)
   keys_join(start, parts(a, reading))
   keys_join(start, parts(b, reading))
-  shared_head_decides_nothing(key_of(start), key_of(parts(a, reading)), key_of(parts(b, reading)))
-  shared_head_decides_nothing(folder, a, b)
 }
 
 // Whether a name starts with a folder that has these parts.
