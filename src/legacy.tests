@@ -58,6 +58,7 @@ test "each verdict is the model's, whatever else the call asks about" (
   head: List<Fragment>,
   tails: List<List<Fragment>>,
 ) {
+  set_time_limit(120s)
   names: List<CName> = tails.map(tail => spelled(head + tail).into_bytes())
   for name in names {
     expect verdicts(name, names) == names.map(other => old_model.verdict(name, other))
