@@ -1,7 +1,7 @@
 # Notes
 
 ## Open questions
-- With `--decimal`, where does a version go among measurements with the same whole part? It can't keep its default place among those: that has `1.5` < `1.9.2` < `1.10`, and `1.10` is now before `1.5`, which would make a circle. For now its first piece counts as a whole number, so `1.9.2` is after `1` and `1.0`, and before `1 mm`, `1.05` and `1.9`. That keeps its place among all names that hold no measurement.
+None.
 
 ## Rules that must always hold
 1. However I shuffle a list, it sorts the same, with no name lost or added.

@@ -74,6 +74,9 @@ after it, and its names and its ending are exactly what `steps` would print. If 
 form, is out of place or doesn't fit, `replay` prints no list, says what's wrong with the first such
 line, and exits with 2.
 
+`replay` checks only the list's length and the names that the steps mention, so its result needn't
+be sorted. An undo plan is for the list that `sort` prints with the same choice of `--decimal`.
+
 ## The two orders
 
 Both rank characters by the C code's `name_rank`: control characters and the space, then
@@ -83,8 +86,8 @@ punctuation, digits, letters in either case, and last the bytes outside ASCII.
 |-|-|-|
 | Long numbers | wrap at 32 bits | go by value |
 | Leading zeros | two padded numbers go by text, and any others by value | don't change the value |
-| Signs | any `-` before a digit is a minus, so `file-10` < `file-2` | `-` or `+` before a digit is a sign only at the start, or after a space, a tab, `_`, `(`, `[` or `=` |
-| Separators | spaces are skipped | a run of spaces, tabs, `-`, `_`, `.` and `/` counts once, and ranks as a space beside any other character |
+| Signs | any `-` before a digit is a minus, so `file-10` < `file-2` | `-` or `+` before a digit is a sign only at the start, or after a space, a tab, a comma, `/`, `_`, `(`, `[` or `=` |
+| Separators | spaces are skipped | a run of spaces, tabs, `-`, `_`, `.` and `/` counts once, ends at any `/`, and ranks as a space beside any other character |
 | Ties | `Item 2` ties with `item 02` | are settled by the names' bytes |
 
 The new order reads a name with three more rules. A letter here is A to Z in either case, or any
@@ -93,10 +96,12 @@ byte outside ASCII.
 1. A number right after a letter reads as if a space stood before it. So `item2` reads like
    `item 2`, and goes before `item 10`, `item a` and `item(a)`. Nothing is added after a number, so
    `12 Main St` is before `12B Main St`.
-2. Spaces and tabs at the start of a name don't count. Other separators there do.
+2. Spaces and tabs at the start of a name don't count. Other separators there do. What follows a `/`
+   reads exactly as the start of a name does, so `trip/.hidden` is before `trip/2.jpg`, and `t/-2`
+   holds a negative number. `a / b` reads like `a/b`, and `a//b` doesn't.
 3. Runs of separators come in three kinds, and runs of one kind read alike, so `vol 2` is before
    `vol. 10`. From the lowest:
-   - A run with a `/` in it. So `trip/notes` is before `trip.txt` and `trip extras/map`.
+   - A run that ends in a `/`. So `trip/notes` is before `trip.txt` and `trip extras/map`.
    - A run that ends in a point and has a letter right after it. So `photo.jpg` is before
      `photo 2.jpg`.
    - Any other run, and the space that's read before a number.
@@ -105,10 +110,15 @@ The first and third rules each have a limit. A word ends in a letter, so no spac
 `(a)2`, and they go after `C# 10` and `(a) 10`. An extension starts with a letter, so `backup.7z`
 goes after `backup 2.7z`.
 
+Signs and characters have limits too. `Song -03` holds a negative number, and `t:-3` doesn't. A
+typeset minus is no sign, and a no-break space is no separator. Only A to Z read alike in either
+case.
+
 Names that read alike to the end go by all of their own bytes, and every name is printed as it was.
 
-A folder's files stay together, with one limit: folders whose names read alike, such as `Trip` and
-`trip`, can still mingle. So can `day2` and `day 02`, or `trip` and its subfolder `trip/_`.
+Putting the same folder before every name in a list never changes its order. A folder's files stay
+together, with one limit: folders whose names read alike, such as `Trip` and `trip`, can still
+mingle. So can `day2` and `day 02`, `_build` and `-build`, or `./` and `../`.
 
 ## Measurements
 
@@ -124,14 +134,19 @@ changes the new order, and nothing else. `steps --undo --decimal` leads back fro
 1. Digits, one point and more digits are one number, with any sign that it would have otherwise. It
    goes by its exact value among decimals and whole numbers: `-1.5`, `-1`, `-0.5`, `0`, `0.125`, `1`.
 2. Zeros at its end don't count. `1.50` reads like `1.5`, `2.0` like `2`, and `-0.0` like `0`.
-3. The point needs a digit directly on each side. So `.5`, `5.` and `scan 2.jpg` read as usual, and
+3. The point needs a digit directly after it. So `5.` and `scan 2.jpg` read as usual, and
    `scan 2.5.jpg` holds 2.5. A comma is never part of a number.
-4. Three or more runs of digits joined by single points, as in `1.9.2` or `2027.01.06`, still go
+4. The zero before the point may be left out if the measurement starts where a sign may stand, and
+   it may have a sign there. So `.25` reads like `0.25`, `t -.5` like `t -0.5`, and `t/.5` like
+   `t/0.5`. But `t.5` and `t-.5` hold 5, and `.1.5`, whose digits are joined to more, holds 1.5.
+5. Three or more runs of digits joined by single points, as in `1.9.2` or `2027.01.06`, still go
    piece by piece. The first piece counts as a whole number, so `1.9.2` is before `1.10.1`, and both
    are after `0.75` and `1.0`, and before `1.05` and `2.5`.
 
-The option has a limit. A name can't say whether `backup 2.7z` or `section 1.10` holds a
-measurement, and with `--decimal`, both do. So `section 1.10` then goes before `section 1.9`.
+The option has limits. A name can't say whether `backup 2.7z` or `section 1.10` holds a
+measurement, and with `--decimal`, both do. So `section 1.10` then goes before `section 1.9`, and
+`app 1.3.1` before `app 1.2`. `nozzle 0.4.3mf` reads as a version. `0,5`, `1/2` and `1e-3` aren't
+measurements.
 
 ## What's proved
 
@@ -150,13 +165,15 @@ Names "read alike" if [the rules above](#the-two-orders) see no difference betwe
   letter and a digit doesn't matter, so `item2` is before `item 10`. A space before a sign does:
   `t -3` is negative, and `t-3` isn't.
 - **Measurements.** With `--decimal`, measurements go by their exact value too, however many digits
-  stand on either side of the point. Two numbers read alike exactly when their values are equal.
-  Names that hold no measurement, such as `1.9.2`, keep their order among themselves. Every command
-  reads all its lists as the option says, so the moves and the steps are for the very order that
-  `sort` prints.
-- **Folders.** Between two names that start with `trip/`, every name starts with `trip/` or with a
-  folder that reads like it, such as `Trip/`. The same goes for any folder. With `--decimal`,
-  `v1.1/` reads like `v1.10/`, so those two can mingle.
+  stand on either side of the point. Where a sign may stand, or right after one, leaving out the
+  zero before the point doesn't change that value. Two numbers read alike exactly when their values
+  are equal. Names that hold no measurement, such as `1.9.2`, keep their order among themselves.
+  Every command reads all its lists as the option says, so the moves and the steps are for the very
+  order that `sort` prints.
+- **Folders.** What follows a `/` reads exactly as the start of a name does, and putting the same
+  folder before two names never changes their order. Between two names that start with `trip/`,
+  every name starts with `trip/` or with a folder that reads like it, such as `Trip/`. The same goes
+  for any folder. With `--decimal`, `v1.1/` reads like `v1.10/`, so those two can mingle.
 - **Other characters.** Where two names first read differently, the lower rank goes first, or the
   lower kind of separator run. A name that ends there goes before one that goes on. Names that read
   alike to the end go by their bytes.
@@ -184,6 +201,7 @@ Names "read alike" if [the rules above](#the-two-orders) see no difference betwe
 - That the new order takes its ranks from the C code, so that capitals read like small letters.
 - That no other character shares the rank of `0` or of the space. What's proved of folders and of
   other characters relies on that.
+- That the rest of a name reads the same when a measurement's zero is left out.
 - The count of circles beyond `--show N`, which comes from the bit set library's own counts.
 - Reading the lists: that no item is lost or added, and that a line gives the same name wherever it
   is in the file.
