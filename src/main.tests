@@ -1,14 +1,13 @@
 // These tests run the real main on a simulated machine, with the real C code.
 import random
 import server/scenarios { CommandResult, run_command, start_command }
+import ./end_to_end/tool {
+  as_file, decimal_option, mix, repeats, run_replay, slides, sorted_text, with_tool,
+}
 import ./report_model
 import ./samples { Fragment, spelled }
 import ./steps { Step }
 import ./steps_model
-
-const files: [(Str, [u8])] = [("scans", "scan 010\nscan 02\nscan 5\n"), ("zero", "a\nb\0c\n")]
-
-fn with_tool(scene: fn()) { scenarios.run(main, autostart: false, files: files, scene) }
 
 test "sort prints a list in the new order" with scenarios {
   with_tool(() => {
@@ -64,28 +63,18 @@ table Piece | text: Str {
 
 fn written(pieces: [Piece]) -> Text { pieces.map(piece => piece.text).join("") }
 
-fn decimal_option(is_decimal: Bool) -> Str {
-  if is_decimal { " --decimal" } else { "" }
-}
-
-fn sorted_text(input: Str, is_decimal: Bool = false) -> Text {
-  run = run_command("sort -{decimal_option(is_decimal)}", input: input)
-  expect run.exit_code == 0
-  run.stdout
-}
-
 test "shuffling a file's lines changes nothing that sort prints" (
   spellings: List<List<Piece>>,
   seed: u64,
 ) with scenarios {
-  var lines = spellings.map(pieces => written(pieces) + "\n")
-  saved = lines.join("")
+  var lines = spellings.map(pieces => written(pieces))
+  saved = as_file(lines)
   var generator = random.new(seed)
   generator.shuffle(edit lines)
   with_tool(() => {
     sorted = sorted_text(saved)
     expect sorted.count("\n") == lines.size
-    expect sorted_text(lines.join("")) == sorted
+    expect sorted_text(as_file(lines)) == sorted
   })
 }
 
@@ -116,9 +105,7 @@ test "joined lists have just their own items, however each was saved" (
     }
   }
 
-  with_tool(() => {
-    expect sorted_text(joined) == names.sorted().map(name => "{name}\n").join("")
-  })
+  with_tool(() => { expect sorted_text(joined) == as_file(names.sorted()) })
 }
 
 // Both orders agree on these names, which are already in order.
@@ -131,16 +118,16 @@ fn expect_nothing_to_report(names: [Text]) {
 
     """
   with_tool(() => {
-    expect run_command("report -", input: names.join("\n") + "\n")
-      == CommandResult { stdout: expected }
+    expect run_command("report -", input: as_file(names)) == CommandResult { stdout: expected }
   })
 }
 
-// In these two lists, a | ends each line but the last.
+fn split_at_bars(list: Str) -> List<Text> { list.split('|').map(name => copy name) }
+
+// In these two lists, a | stands between each name and the next.
 fn expect_sorted_as(saved: Str, sorted: Str, is_decimal: Bool = false) {
   with_tool(() => {
-    expect sorted_text(saved.replace("|", "\n") + "\n", is_decimal)
-      == sorted.replace("|", "\n") + "\n"
+    expect sorted_text(as_file(split_at_bars(saved)), is_decimal) == as_file(split_at_bars(sorted))
   })
 }
 
@@ -453,11 +440,10 @@ test "names that differ by a zero-width space can be told apart in a report" wit
 }
 
 fn expect_what_the_models_say(names: [Text], limit: Size?, is_decimal: Bool) {
-  input = names.map(name => "{name}\n").join("")
+  input = as_file(names)
   sorted = report_model.sorted(names, is_decimal)
   decimal = decimal_option(is_decimal)
-  expect run_command("sort -{decimal}", input: input)
-    == CommandResult { stdout: sorted.map(name => "{name}\n").join("") }
+  expect run_command("sort -{decimal}", input: input) == CommandResult { stdout: as_file(sorted) }
 
   heading = "list \"-\"\n"
   printed = run_command("moves -{decimal}", input: input).stdout
@@ -476,10 +462,11 @@ fn expect_what_the_models_say(names: [Text], limit: Size?, is_decimal: Bool) {
     == CommandResult { stdout: heading + pairs + circles + printed.trim_prefix(heading) }
 }
 
-type ShortList = List<List<Fragment>> where it.size <= 10
+// Each name is any number of fragments. There are few names, since the model tries every triple.
+type LongSpellings = List<List<Fragment>> where it.size <= 10
 type SmallLimit = Int where 0 <= it <= 6
 
-test "every command prints what the models say" (spellings: ShortList, limit: SmallLimit?)
+test "every command prints what the models say" (spellings: LongSpellings, limit: SmallLimit?)
     with scenarios {
   // These make circles among themselves, and with many of the generated names.
   circular: List<Text> = ["010", "5", "3000000000", "02", "1500000000"]
@@ -488,7 +475,7 @@ test "every command prints what the models say" (spellings: ShortList, limit: Sm
 }
 
 test "with --decimal, every command prints what the models say" (
-  spellings: ShortList,
+  spellings: LongSpellings,
   limit: SmallLimit?,
 ) with scenarios {
   // The old code has the first three in a circle, and --decimal changes which of them is first.
@@ -497,10 +484,7 @@ test "with --decimal, every command prints what the models say" (
   with_tool(() => expect_what_the_models_say(names, limit, true))
 }
 
-const mix: Str = "track 10\ntrack 2\ntrack 3\ntrack 1\n"
 const late_tracks: Str = "track 10\ntrack 11\ntrack 1\ntrack 2\ntrack 3\n"
-const repeats: Str = "b\nsay \"hi\", after \"b\"\na\nb\n\nb\nc\n"
-const scans: Str = "s 1\ns 20\ns 6\ns 21\ns 23\ns 22\ns 2\ns 3\ns 4\ns 5\ns 7\ns 8\n"
 
 test "steps prints a plan for each list" with scenarios {
   expected = """
@@ -546,7 +530,7 @@ test "--blocks takes along the items that are neighbors by then, and stay so" wi
     list "tracks"
       step 1: move "track 10" and the next 1 from line 1 to line 4, after "track 3"
       steps: 1, items to move: 2 of 5
-    list "scans"
+    list "slides"
       step 1: move "s 6" from line 3 to line 10, after "s 5"
       step 2: move "s 20" and the next 1 from line 2 to line 11, after "s 8"
       step 3: move "s 22" from line 3 to line 12, after "s 21"
@@ -556,8 +540,8 @@ test "--blocks takes along the items that are neighbors by then, and stay so" wi
     """
   with_tool(() => {
     scenarios.write_file("tracks", late_tracks)
-    scenarios.write_file("scans", scans)
-    expect run_command("steps tracks scans --blocks") == CommandResult { stdout: expected }
+    scenarios.write_file("slides", slides)
+    expect run_command("steps tracks slides --blocks") == CommandResult { stdout: expected }
   })
 }
 
@@ -567,7 +551,7 @@ test "--undo gives the way back, and says where each item is put back" with scen
       step 1: move "track 10" from line 4 to line 2, after "track 1"
       step 2: move "track 1" from line 1 to line 4, after "track 3"
       steps: 2, items to move: 2 of 4
-    list "scans"
+    list "slides"
       step 1: move "s 23" from line 12 to line 2, after "s 1"
       step 2: move "s 22" from line 12 to line 3, after "s 23"
       step 3: move "s 20" and the next 1 from line 11 to line 2, after "s 1"
@@ -577,8 +561,8 @@ test "--undo gives the way back, and says where each item is put back" with scen
     """
   with_tool(() => {
     scenarios.write_file("mix", mix)
-    scenarios.write_file("scans", scans)
-    expect run_command("steps --undo --blocks mix scans") == CommandResult { stdout: expected }
+    scenarios.write_file("slides", slides)
+    expect run_command("steps --undo --blocks mix slides") == CommandResult { stdout: expected }
   })
 }
 
@@ -589,19 +573,12 @@ test "steps prints nothing if any list can't be read" with scenarios {
   })
 }
 
-const mix_plan: [Str] = [
+const mix_plan: List<Text> = [
   `list "mix"`,
   `  step 1: move "track 1" from line 4 to line 1, at the top`,
   `  step 2: move "track 10" from line 2 to line 4, after "track 3"`,
   "  steps: 2, items to move: 2 of 4",
 ]
-
-fn as_file(lines: [Str]) -> Text { lines.map(line => "{line}\n").join("") }
-
-fn run_replay(plan: Str, list: Str) -> CommandResult {
-  scenarios.write_file("plan", plan)
-  run_command("replay plan -", input: list)
-}
 
 fn refusal(message: Str) -> CommandResult {
   CommandResult { exit_code: 2, stderr: "twoten: plan: {message}\n" }
@@ -624,16 +601,16 @@ test "replay makes steps that go anywhere, and reads their lines as a list's" wi
 
 test "a plan that's cut short shows the list halfway" with scenarios {
   plan = """
-    list "scans"
+    list "slides"
       step 1: move "s 6" from line 3 to line 10, after "s 5"
       step 2: move "s 20" and the next 1 from line 2 to line 11, after "s 8"
 
     """
   halfway = "s 1\ns 23\ns 22\ns 2\ns 3\ns 4\ns 5\ns 6\ns 7\ns 8\ns 20\ns 21\n"
   with_tool(() => {
-    scenarios.write_file("scans", scans)
-    expect run_command("replay - scans", input: plan) == CommandResult { stdout: halfway }
-    expect run_replay(`list ""`, scans) == CommandResult { stdout: scans }
+    scenarios.write_file("slides", slides)
+    expect run_command("replay - slides", input: plan) == CommandResult { stdout: halfway }
+    expect run_replay(`list ""`, slides) == CommandResult { stdout: slides }
   })
 }
 
@@ -728,16 +705,17 @@ test "replay needs a plan and a list that it can read, and only one can be -" wi
   })
 }
 
-type Spellings = List<Fragment?> where it.size <= 16
+// Each name is one fragment or none, so that a list has repeats, empty lines and names that read
+// alike.
+type ShortSpellings = List<Fragment?> where it.size <= 16
 
-// These are short, so that a list has repeats, empty lines and names that read alike.
 fn short_names(spellings: [Fragment?]) -> List<Text> {
   spellings.map(fragment => if fragment is some(one) { spelled([one]) } else { "" })
 }
 
 fn expect_the_model_steps(names: [Text], has_blocks: Bool, is_decimal: Bool) {
   sorted = report_model.sorted(names, is_decimal)
-  saved = names.map(name => "{name}\n").join("")
+  saved = as_file(names)
   decimal = decimal_option(is_decimal)
   command = if has_blocks { "steps - --blocks{decimal}" } else { "steps -{decimal}" }
   moves = steps_model.moves_in(run_command("moves -{decimal}", input: saved).stdout)
@@ -752,14 +730,14 @@ fn expect_the_model_steps(names: [Text], has_blocks: Bool, is_decimal: Bool) {
 }
 
 test "steps words the model's steps, and replay follows them there and back" (
-  spellings: Spellings,
+  spellings: ShortSpellings,
   has_blocks: Bool,
 ) with scenarios {
   with_tool(() => expect_the_model_steps(short_names(spellings), has_blocks, false))
 }
 
 test "with --decimal, the steps lead to what sort prints, and back" (
-  spellings: Spellings,
+  spellings: ShortSpellings,
   has_blocks: Bool,
 ) with scenarios {
   names = short_names(spellings).map(end => "1.{end}")
@@ -769,7 +747,7 @@ test "with --decimal, the steps lead to what sort prints, and back" (
 type Drags = List<(u8, u8, u8)> where it.size <= 6
 
 test "replay makes any steps that fit, cut short after any line" (
-  spellings: Spellings,
+  spellings: ShortSpellings,
   drags: Drags,
 ) with scenarios {
   names = short_names(spellings + [Fragment.letter])
