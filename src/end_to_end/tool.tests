@@ -27,6 +27,15 @@ pub fn sorted_text(input: Str, is_decimal: Bool = false) -> Text {
   run.stdout
 }
 
+fn split_at_bars(list: Str) -> List<Text> { list.split('|').map(name => copy name) }
+
+// In these two lists, a | stands between each name and the next.
+pub fn expect_sorted_as(saved: Str, sorted: Str, is_decimal: Bool = false) {
+  with_tool(() => {
+    expect sorted_text(as_file(split_at_bars(saved)), is_decimal) == as_file(split_at_bars(sorted))
+  })
+}
+
 pub fn run_replay(plan: Str, list: Str) -> CommandResult {
   scenarios.write_file("plan", plan)
   run_command("replay plan -", input: list)
