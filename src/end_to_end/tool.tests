@@ -6,11 +6,6 @@ import ../main
 // Every test starts with these on its disk.
 const files: [(Str, [u8])] = [("scans", "scan 010\nscan 02\nscan 5\n"), ("zero", "a\nb\0c\n")]
 
-// Saved lists for the tests of plans.
-pub const mix: Str = "track 10\ntrack 2\ntrack 3\ntrack 1\n"
-pub const repeats: Str = "b\nsay \"hi\", after \"b\"\na\nb\n\nb\nc\n"
-pub const slides: Str = "s 1\ns 20\ns 6\ns 21\ns 23\ns 22\ns 2\ns 3\ns 4\ns 5\ns 7\ns 8\n"
-
 pub fn with_tool(scene: fn()) {
   scenarios.run(main.main, autostart: false, files: files, scene)
 }
@@ -34,9 +29,4 @@ pub fn expect_sorted_as(saved: Str, sorted: Str, is_decimal: Bool = false) {
   with_tool(() => {
     expect sorted_text(as_file(split_at_bars(saved)), is_decimal) == as_file(split_at_bars(sorted))
   })
-}
-
-pub fn run_replay(plan: Str, list: Str) -> CommandResult {
-  scenarios.write_file("plan", plan)
-  run_command("replay plan -", input: list)
 }
