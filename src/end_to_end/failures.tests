@@ -1,6 +1,6 @@
 // Bad arguments, input that can't be read, and output that nobody reads.
 import server/scenarios { CommandResult, run_command, start_command }
-import ./end_to_end/tool { with_tool }
+import ./tool { with_tool }
 
 test "bad input and bad arguments exit with 2" with scenarios {
   with_tool(() => {
