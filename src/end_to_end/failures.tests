@@ -18,6 +18,16 @@ test "bad input and bad arguments exit with 2" with scenarios {
   })
 }
 
+test "report prints nothing if a later list has a zero byte" with scenarios {
+  with_tool(() => {
+    scenarios.write_file("good", "b\na\n")
+    expect run_command("report good -", input: "a\nb\0c\n") == CommandResult {
+      exit_code: 2,
+      stderr: "twoten: -: line 2 has a zero byte, which no name can\n",
+    }
+  })
+}
+
 test "steps prints nothing if any list can't be read" with scenarios {
   with_tool(() => {
     run = run_command(each("steps scans x", "steps scans zero", "steps", "steps - -"))

@@ -71,6 +71,14 @@ test "without --decimal, a point before a number is still a separator" with scen
   )
 }
 
+test "--decimal keeps the limits that README.md gives for folders and versions" with scenarios {
+  expect_sorted_as(
+    "v1/c|app 1.2|v1.0/b|nozzle 0.25.3mf|app 1.3.1|v1/a|nozzle 0.4.3mf|../b|./c|./a",
+    "./a|../b|./c|app 1.3.1|app 1.2|nozzle 0.4.3mf|nozzle 0.25.3mf|v1/a|v1.0/b|v1/c",
+    is_decimal: true,
+  )
+}
+
 test "report --decimal sets the old code's verdicts against that order" with scenarios {
   expected = """
     list "drills"

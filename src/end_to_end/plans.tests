@@ -109,6 +109,20 @@ test "--undo gives the way back, and says where each item is put back" with scen
   })
 }
 
+test "without --blocks, --undo puts neighbors back one at a time, last first" with scenarios {
+  expected = """
+    list "-"
+      step 1: move "p 11" from line 5 to line 1, at the top
+      step 2: move "p 10" from line 5 to line 1, at the top
+      steps: 2, items to move: 2 of 5
+
+    """
+  with_tool(() => {
+    expect run_command("steps --undo -", input: "p 10\np 11\np 1\np 2\np 3\n")
+      == CommandResult { stdout: expected }
+  })
+}
+
 // Replaying a plan
 
 test "replay makes steps that go anywhere, and reads their lines as a list's" with scenarios {
@@ -149,6 +163,17 @@ test "a step may leave its items where they are" with scenarios {
       steps: 2, items to move: 3 of 2
     """
   with_tool(() => expect run_replay(plan, "a\nb\n") == CommandResult { stdout: "a\nb\n" })
+}
+
+test "a plan needn't sort its list" with scenarios {
+  plan = """
+    list "any"
+      step 1: move "b" from line 2 to line 2, after "a"
+      step 2: move "a" and the next 1 from line 1 to line 2, after "c"
+      steps: 2, items to move: 3 of 3
+
+    """
+  with_tool(() => expect run_replay(plan, "a\nb\nc\n") == CommandResult { stdout: "c\na\nb\n" })
 }
 
 // Refusing a plan that doesn't fit
@@ -216,6 +241,16 @@ test "replay says what's wrong with the first bad line, even above a zero byte" 
   )
   plan = as_file(mix_plan[..kept]) + "{line}\n\0\n"
   with_tool(() => expect run_replay(plan, mix) == refusal("line {kept + 1}: {problem}"))
+}
+
+test "a plan that skips a number is refused, even if its steps fit" with scenarios {
+  plan = """
+    list "any"
+      step 1: move "b" from line 2 to line 1, at the top
+      step 3: move "c" from line 3 to line 1, at the top
+
+    """
+  with_tool(() => expect run_replay(plan, "a\nb\nc\n") == refusal("line 3: this should be step 2"))
 }
 
 test "an empty plan fails at line 1" with scenarios {

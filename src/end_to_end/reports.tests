@@ -29,6 +29,22 @@ test "pairs lists each kind of difference, and counts a repeated name once" with
   })
 }
 
+test "pairs --show lists the first pairs by the new order, and not by the saved one"
+    with scenarios {
+  expected = """
+    list "-"
+      "2" < "2147483650", but the old code contradicts itself
+      "2" < "4294967298", but the old code ties them
+      "2147483650" < "4294967298", but the old code contradicts itself
+      pairs that differ: 4 of 10 (1 not shown)
+
+    """
+  with_tool(() => {
+    expect run_command("pairs --show 3 -", input: "x-10\n4294967298\n2\n2147483650\n2\nx-2\n")
+      == CommandResult { stdout: expected }
+  })
+}
+
 test "circles shows one that comes from wrapping, and one from padding" with scenarios {
   input = "a 3000000000\na 1\na 1500000000\nb 010\nb 5\nb 02\n"
   expected = """
@@ -40,6 +56,23 @@ test "circles shows one that comes from wrapping, and one from padding" with sce
     """
   with_tool(() => {
     expect run_command("circles -", input: input) == CommandResult { stdout: expected }
+  })
+}
+
+test "circles counts those past --show, and finds none through a tie" with scenarios {
+  expected = """
+    list "wrap"
+      the old code has "a 1" < "a 1500000000" < "a 3000000000" < "a 1"
+      the old code has "b 02" < "b 5" < "b 010" < "b 02"
+      circles: 3 (1 not shown)
+    list "tied"
+      circles: 0
+
+    """
+  with_tool(() => {
+    scenarios.write_file("wrap", "a 3000000000\na 1\nb 010\na 1500000000\nb 5\nb 02\nb 7\na 1\n")
+    scenarios.write_file("tied", "010\n02\n10\n")
+    expect run_command("circles wrap tied --show 2") == CommandResult { stdout: expected }
   })
 }
 
@@ -124,6 +157,18 @@ test "names that differ by a zero-width space can be told apart in a report" wit
     expect run_command("moves -", input: "a\u{200b}b\nab\nb\n")
       == CommandResult { stdout: expected }
   })
+}
+
+test "moves escapes what's hidden in a name, but shows no mark or line ending" with scenarios {
+  input = "\u{feff}z\u{200b}\t1\r\nZoe\u{308} 2\r\na 1\r\n\u{feff}a 2\r\r\na 10"
+  expected = """
+    list "-"
+      move "Zoe\\xcc\\x88 2" from line 2 to line 4
+      move "z\\xe2\\x80\\x8b\\t1" from line 1 to line 5
+      items to move: 2 of 5
+
+    """
+  with_tool(() => expect run_command("moves -", input: input) == CommandResult { stdout: expected })
 }
 
 fn expect_what_the_models_say(names: [Text], limit: Size?, is_decimal: Bool) {
