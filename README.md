@@ -155,7 +155,7 @@ answers that are worked out from a list's names. Reading the files and the comma
 tested. So is the code that asks for those answers and prints them, in every command but `sort`.
 
 Names "read alike" if [the rules above](#the-two-orders) see no difference between them, as with
-`Disc 01` and `disc_1`. src/order_rules.stet states those rules for the proofs.
+`Disc 01` and `disc_1`. src/order/rules.stet states those rules for the proofs.
 
 - **The order.** It has no circles, and two different names never tie. Sorting loses and adds no
   name, and gives the same list however the names were shuffled. `sort` prints exactly that list.
