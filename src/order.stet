@@ -1,7 +1,8 @@
 // The new order. Each name gets a key, and names compare as their keys' bytes do, so there can be
 // no circles. A key has a part for each number, each gap (a run of separators) and each other
 // character.
-part order/rules, order/key_proofs, order/fraction_proofs, order/folder_proofs
+part order/rules, order/laws, order/examples
+part order/key_proofs, order/fraction_proofs, order/folder_proofs
 
 import ./legacy { CName, Ranking }
 

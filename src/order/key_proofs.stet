@@ -2,10 +2,6 @@
 // start the same, and a lower part has a key that's lower at the first byte where the two differ.
 part of order
 
-spec fn are_digits(bytes: [u8]) -> Bool {
-  every at in 0..bytes.size { '0' <= bytes[at] <= '9' }
-}
-
 spec fn is_unpadded(digits: [u8]) -> Bool {
   are_digits(digits) and (digits.size == 0 or digits[0] != '0')
 }
