@@ -2,10 +2,6 @@
 // start the same, and a lower part has a key that's lower at the first byte where the two differ.
 part of order
 
-spec fn is_unpadded(digits: [u8]) -> Bool {
-  are_digits(digits) and (digits.size == 0 or digits[0] != '0')
-}
-
 // Whether `at` is a position that isn't inside a number or a gap.
 spec fn is_boundary(name: [u8], at: Int, reading: Reading) -> Bool {
   0 <= at <= name.size
@@ -15,69 +11,6 @@ spec fn is_boundary(name: [u8], at: Int, reading: Reading) -> Bool {
     and not continues_gap(name, at, reading)
 }
 
-spec fn unpadded(digits: [u8]) -> [u8] {
-  decreases digits.size
-
-  if digits.size > 0 and digits[0] == '0' { unpadded(digits[1..]) } else { digits }
-}
-
-spec fn whole_key(digits: [u8], is_negative: Bool) -> [u8] {
-  if is_negative {
-    repeated_byte(negative_mark, digits.size) + [negative_end] + digits.map(digit => 255 - digit)
-  } else {
-    repeated_byte(positive_mark, digits.size) + [positive_end] + digits
-  }
-}
-
-spec fn fraction_key(digits: [u8], is_negative: Bool) -> [u8] {
-  if is_negative {
-    digits.map(digit => 255 - digit) + [negative_fraction_end]
-  } else {
-    digits + [positive_fraction_end]
-  }
-}
-
-spec fn spelled_key(whole: [u8], fraction: [u8], has_minus: Bool) -> [u8] {
-  is_negative = has_minus and whole.size + fraction.size > 0
-  whole_key(whole, is_negative) + fraction_key(fraction, is_negative)
-}
-
-// A number's digits with no padding, so zero has none.
-spec fn digits_of(number: Int) -> [u8] {
-  decreases number
-  claim is_unpadded(result) and value_of_digits(result, 10) == max(number, 0)
-
-  if number <= 0 { [] } else { digits_of(number / 10) + [u8('0' + number % 10)] }
-}
-
-spec fn value_key(number: Number) -> [u8] {
-  whole_key(digits_of(number.whole), number.has_minus)
-    + fraction_key(number.decimals, number.has_minus)
-}
-
-spec fn gap_key(gap: Gap) -> u8 {
-  match gap {
-    :folder => folder_gap
-    :extension => extension_gap
-    :plain => plain_gap
-  }
-}
-
-spec fn part_key(part: Part) -> [u8] {
-  if part.number is some(value) { return [part.rank] + value_key(value) }
-  if part.gap is some(gap) { [part.rank, gap_key(gap)] } else { [part.rank] }
-}
-
-spec fn key_of(list: [Part]) -> [u8] {
-  decreases list.size
-
-  if list.size == 0 {
-    []
-  } else {
-    key_of(list[..list.size - 1]) + part_key(list[list.size - 1])
-  }
-}
-
 proof fn number_is_one_part(name: [u8], start: Int, reading: Reading) {
   require starts_number(name, start, reading)
 
@@ -85,51 +18,6 @@ proof fn number_is_one_part(name: [u8], start: Int, reading: Reading) {
   claim parts_until(name, number_end(name, start, reading), reading)
     == parts_until(name, start, reading)
       + [Part { rank: reading.ranking['0'], number: shortest(number_at(name, start, reading)) }]
-}
-
-proof fn number_adds_its_key(name: [u8], start: Int, reading: Reading) {
-  require starts_number(name, start, reading)
-
-  claim is_boundary(name, number_end(name, start, reading), reading)
-  claim key_of(parts_until(name, number_end(name, start, reading), reading))
-    == key_of(parts_until(name, start, reading))
-      + [reading.ranking['0']]
-      + spelled_key(
-        unpadded(name[start..digits_stop(name, start)]),
-        trimmed(number_at(name, start, reading).decimals),
-        has_minus_before(name, start),
-      )
-
-  whole = name[start..digits_stop(name, start)]
-  padding_adds_nothing(whole)
-  value_has_one_spelling(unpadded(whole))
-}
-
-proof fn gap_adds_its_key(name: [u8], start: Int, end: Int, reading: Reading) {
-  require 0 <= start < end <= name.size
-  require is_gap_at(name, start, reading), not continues_gap(name, start, reading)
-  require every at in start + 1..end { continues_gap(name, at, reading) }
-
-  claim key_of(parts_until(name, end, reading))
-    == key_of(parts_until(name, start, reading))
-      + if is_indent(name, start, end) {
-        []
-      } else {
-        [reading.ranking[' '], gap_key(gap_at(name, start, end))]
-      }
-}
-
-proof fn character_adds_its_key(name: [u8], at: Int, reading: Reading) {
-  require 0 <= at < name.size, not is_digit_at(name, at), not is_gap_at(name, at, reading)
-
-  claim key_of(parts_until(name, at + 1, reading))
-    == key_of(parts_until(name, at, reading))
-      + (if is_sign_at(name, at, reading) { [] } else { [reading.ranking[name[at]]] })
-      + (if is_letter_at(name, at) and is_digit_at(name, at + 1) {
-        [reading.ranking[' '], plain_gap]
-      } else {
-        []
-      })
 }
 
 proof fn key_only_grows(list: [Part], count: Int) {
@@ -261,46 +149,6 @@ proof fn a_space_is_always_read(word: [u8], name: [u8], start: Int, reading: Rea
   }
 }
 
-proof fn value_has_one_spelling(digits: [u8]) {
-  require is_unpadded(digits)
-  decreases digits.size
-
-  claim digits_of(value_of_digits(digits, 10)) == digits
-
-  if digits.size > 0 { value_has_one_spelling(digits[..digits.size - 1]) }
-}
-
-proof fn leading_zero_adds_nothing(digits: [u8]) {
-  require digits.size > 0, digits[0] == '0'
-  decreases digits.size
-
-  claim value_of_digits(digits[1..], 10) == value_of_digits(digits, 10)
-
-  if digits.size > 1 { leading_zero_adds_nothing(digits[..digits.size - 1]) }
-}
-
-proof fn padding_adds_nothing(digits: [u8]) {
-  require are_digits(digits)
-  decreases digits.size
-
-  claim is_unpadded(unpadded(digits))
-  claim value_of_digits(unpadded(digits), 10) == value_of_digits(digits, 10)
-
-  if digits.size > 0 and digits[0] == '0' {
-    leading_zero_adds_nothing(digits)
-    padding_adds_nothing(digits[1..])
-  }
-}
-
-proof fn shorter_is_less(a: [u8], b: [u8]) {
-  require are_digits(a), is_unpadded(b), a.size < b.size
-  decreases a.size
-
-  claim value_of_digits(a, 10) < value_of_digits(b, 10)
-
-  if a.size > 0 { shorter_is_less(a[..a.size - 1], b[..b.size - 1]) } else { valued_on(b, 10, 1) }
-}
-
 // Whether two strings first differ at `at`, where `a` has the lower byte.
 spec fn is_lower_at(a: [u8], b: [u8], at: Int) -> Bool {
   0 <= at < a.size and at < b.size and a[at] < b[at] and every i in 0..at { a[i] == b[i] }
@@ -317,16 +165,6 @@ spec fn shared_size(a: [u8], b: [u8], from: Int) -> Int {
   } else {
     from
   }
-}
-
-proof fn lower_digit_is_less(a: [u8], b: [u8], at: Int) {
-  require are_digits(a), are_digits(b), a.size == b.size, is_lower_at(a, b, at)
-  decreases a.size
-
-  claim value_of_digits(a, 10) < value_of_digits(b, 10)
-
-  last = a.size - 1
-  if at < last { lower_digit_is_less(a[..last], b[..last], at) }
 }
 
 // Where the keys of two whole parts first differ.
