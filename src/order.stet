@@ -2,7 +2,7 @@
 // no circles. A key has a part for each number, each gap (a run of separators) and each other
 // character.
 part order/rules, order/laws, order/examples
-part order/key_layout, order/sort_key_proofs, order/digit_proofs
+part order/key_layout, order/sort_key_proofs, order/digit_proofs, order/reading_proofs
 part order/key_proofs, order/fraction_proofs, order/folder_proofs
 
 import ./legacy { CName, Ranking }
