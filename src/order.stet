@@ -1,9 +1,15 @@
 // The new order. Each name gets a key, and names compare as their keys' bytes do, so there can be
 // no circles. A key has a part for each number, each gap (a run of separators) and each other
 // character.
+
+// What the order is, what's proved of it, and some real names that this covers.
 part order/rules, order/laws, order/examples
-part order/key_layout, order/sort_key_proofs, order/digit_proofs, order/reading_proofs
-part order/key_proofs, order/fraction_proofs, order/folder_proofs
+
+// What a key holds, why the code here writes just that, and why keys compare as the rules say.
+part order/key_layout, order/sort_key_proofs, order/key_proofs, order/number_key_proofs
+
+// Other lemmas, by their subject.
+part order/reading_proofs, order/digit_proofs, order/value_proofs, order/folder_proofs
 
 import ./legacy { CName, Ranking }
 

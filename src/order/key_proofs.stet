@@ -37,24 +37,6 @@ spec fn shared_size(a: [u8], b: [u8], from: Int) -> Int {
   }
 }
 
-// Where the keys of two whole parts first differ.
-spec fn deciding_byte(a: [u8], b: [u8]) -> Int {
-  if a.size != b.size { min(a.size, b.size) } else { a.size + 1 + shared_size(a, b, 0) }
-}
-
-proof fn whole_keys_go_by_value(a: [u8], b: [u8]) {
-  require is_unpadded(a), is_unpadded(b), value_of_digits(a, 10) < value_of_digits(b, 10)
-
-  claim is_lower_at(whole_key(a, false), whole_key(b, false), deciding_byte(a, b))
-  claim is_lower_at(whole_key(b, true), whole_key(a, true), deciding_byte(a, b))
-
-  if b.size < a.size { shorter_is_less(b, a) }
-  if a.size == b.size {
-    at = shared_size(a, b, 0)
-    if b[at] < a[at] { lower_digit_is_less(b, a, at) }
-  }
-}
-
 proof fn lower_part_decides(head: [u8], a: [u8], b: [u8], at: Int, a_key: [u8], b_key: [u8]) {
   require is_lower_at(a, b, at), (head + a).is_prefix_of(a_key), (head + b).is_prefix_of(b_key)
 

@@ -1,5 +1,5 @@
-// Why numbers with fractions have keys that go by their exact values. The signs decide, then the
-// whole parts, and then the first decimal place that differs.
+// Lemmas about a Number's exact value. Its shortest form keeps that value, and no two shortest
+// forms share one.
 part of order
 
 proof fn magnitudes_go_by_digits(a: Number, b: Number, at: Int, places: Int) {
@@ -57,45 +57,4 @@ proof fn shortest_numbers_are_told_apart(a: Number, b: Number) {
   claim a == b or is_less(a, b) or is_less(b, a)
 
   magnitudes_go_by_digits(a, b, 0, places_of(a, b))
-}
-
-// Where the keys of two numbers first differ, if they have the same sign.
-spec fn deciding_magnitude_byte(a: Number, b: Number) -> Int {
-  if a.whole != b.whole { return deciding_byte(digits_of(a.whole), digits_of(b.whole)) }
-  2 * digits_of(a.whole).size + 1 + shared_size(a.decimals, b.decimals, 0)
-}
-
-proof fn keys_go_by_magnitude(a: Number, b: Number) {
-  require a.has_minus == b.has_minus
-  require magnitude(a, places_of(a, b)) < magnitude(b, places_of(a, b))
-
-  claim if a.has_minus {
-    is_lower_at(value_key(b), value_key(a), deciding_magnitude_byte(a, b))
-  } else {
-    is_lower_at(value_key(a), value_key(b), deciding_magnitude_byte(a, b))
-  }
-
-  at = shared_size(a.decimals, b.decimals, 0)
-  magnitudes_go_by_digits(b, a, at, places_of(a, b))
-  if a.whole != b.whole {
-    whole_keys_go_by_value(digits_of(a.whole), digits_of(b.whole))
-  } else {
-    // Either `a` has the lower digit there, or its fraction has ended.
-    prove at < b.decimals.size and (at == a.decimals.size or a.decimals[at] < b.decimals[at])
-  }
-}
-
-// Where the keys of two numbers first differ, if `a` is less.
-spec fn deciding_value_byte(a: Number, b: Number) -> Int {
-  if a.has_minus != b.has_minus { return 0 }
-  if a.has_minus { deciding_magnitude_byte(b, a) } else { deciding_magnitude_byte(a, b) }
-}
-
-proof fn value_keys_go_by_value(a: Number, b: Number) {
-  require is_less(a, b)
-
-  claim is_lower_at(value_key(a), value_key(b), deciding_value_byte(a, b))
-
-  if a.has_minus and b.has_minus { keys_go_by_magnitude(b, a) }
-  if not a.has_minus and not b.has_minus { keys_go_by_magnitude(a, b) }
 }
