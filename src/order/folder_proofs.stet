@@ -85,15 +85,6 @@ proof fn parts_follow_the_folder(path: [u8], cut: Int, name: [u8], end: Int, rea
   }
 }
 
-proof fn files_start_with_their_folder(folder: [u8], path: [u8], reading: Reading) {
-  require is_folder(folder), folder.is_prefix_of(path)
-
-  claim parts(folder, reading).is_prefix_of(parts(path, reading))
-
-  folder_reads_the_same(folder, path, reading)
-  parts_only_grow(path, folder.size, path.size, reading)
-}
-
 // Whether each part's rank tells if it's a number, a gap or neither, and each number is in its
 // shortest form. Of two such parts that differ, one is lower.
 spec fn are_told_apart(list: [Part], reading: Reading) -> Bool {

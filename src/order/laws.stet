@@ -190,8 +190,8 @@ pub proof fn a_folder_stays_together(
 
   start = parts(folder, reading)
   if not precedes(middle, first, reading) and not precedes(last, middle, reading) {
-    files_start_with_their_folder(folder, first, reading)
-    files_start_with_their_folder(folder, last, reading)
+    a_name_reads_the_same_in_a_folder(folder, first[folder.size..], reading)
+    a_name_reads_the_same_in_a_folder(folder, last[folder.size..], reading)
     parts_are_told_apart(first, first.size, reading)
     parts_are_told_apart(middle, middle.size, reading)  // So the two can be compared at each part.
     middle_shares_the_start(
