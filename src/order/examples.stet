@@ -1,7 +1,8 @@
 // Worked examples, which show that real names meet the laws' conditions, whatever else they end
-// with.
+// with. A position in a name is written as the size of the text before it.
 part of order
 
+// Whether the name starts with this text, and doesn't carry on the number that the text ends with.
 spec fn starts_with_whole(name: [u8], start: [u8], reading: Reading) -> Bool {
   start.is_prefix_of(name)
     and not is_digit_at(name, start.size)
@@ -14,7 +15,7 @@ pub proof fn case_does_not_hide_a_number(a: CName, b: CName, reading: Reading) {
 
   claim Name(a, reading) < Name(b, reading)
 
-  numbers_go_by_value_after_like_parts(a, 5, b, 5, reading)
+  numbers_go_by_value_after_like_parts(a, "Item ".size, b, "item ".size, reading)
 }
 
 pub proof fn padding_does_not_hide_a_later_number(a: CName, b: CName, reading: Reading) {
@@ -23,15 +24,17 @@ pub proof fn padding_does_not_hide_a_later_number(a: CName, b: CName, reading: R
 
   claim Name(a, reading) < Name(b, reading)
 
-  same_start_has_same_parts(a, b, 5, reading)
-  prove parts_until(a, 7, reading) == parts_until(b, 6, reading)
-  prove parts_until(a, 8, reading) == parts_until(b, 7, reading)
-  prove parts_until(a, 10, reading) == parts_until(b, 9, reading)
-  prove parts_until(a, 12, reading) == parts_until(b, 11, reading)
-  prove parts_until(a, 13, reading) == parts_until(b, 12, reading)
-  prove parts_until(a, 14, reading) == parts_until(b, 13, reading)
+  same_start_has_same_parts(a, b, "disc ".size, reading)
+  prove parts_until(a, "disc 01".size, reading) == parts_until(b, "disc 1".size, reading)
+  prove parts_until(a, "disc 01 ".size, reading) == parts_until(b, "disc 1 ".size, reading)
+  prove parts_until(a, "disc 01 tr".size, reading) == parts_until(b, "disc 1 tr".size, reading)
+  prove parts_until(a, "disc 01 trac".size, reading) == parts_until(b, "disc 1 trac".size, reading)
+  prove parts_until(a, "disc 01 track".size, reading)
+    == parts_until(b, "disc 1 track".size, reading)
+  prove parts_until(a, "disc 01 track ".size, reading)
+    == parts_until(b, "disc 1 track ".size, reading)
 
-  numbers_go_by_value_after_like_parts(a, 14, b, 13, reading)
+  numbers_go_by_value_after_like_parts(a, "disc 01 track ".size, b, "disc 1 track ".size, reading)
 }
 
 pub proof fn a_negative_number_goes_first(a: CName, b: CName, reading: Reading) {
@@ -39,7 +42,7 @@ pub proof fn a_negative_number_goes_first(a: CName, b: CName, reading: Reading) 
 
   claim Name(a, reading) < Name(b, reading)
 
-  numbers_go_by_value_after_like_parts(a, 3, b, 2, reading)
+  numbers_go_by_value_after_like_parts(a, "t -".size, b, "t ".size, reading)
 }
 
 pub proof fn a_minus_counts_after_a_comma(a: CName, b: CName, reading: Reading) {
@@ -47,7 +50,7 @@ pub proof fn a_minus_counts_after_a_comma(a: CName, b: CName, reading: Reading) 
 
   claim Name(a, reading) < Name(b, reading)
 
-  numbers_go_by_value(a, b, 3, reading)
+  numbers_go_by_value(a, b, "x,-".size, reading)
 }
 
 pub proof fn a_minus_counts_after_a_slash(a: CName, b: CName, reading: Reading) {
@@ -55,7 +58,7 @@ pub proof fn a_minus_counts_after_a_slash(a: CName, b: CName, reading: Reading) 
 
   claim Name(a, reading) < Name(b, reading)
 
-  numbers_go_by_value(a, b, 3, reading)
+  numbers_go_by_value(a, b, "t/-".size, reading)
 }
 
 pub proof fn a_smaller_drill_goes_first(a: CName, b: CName, reading: Reading) {
@@ -73,7 +76,7 @@ pub proof fn a_missing_zero_does_not_hide_a_size(a: CName, b: CName, c: CName, r
 
   claim Name(a, reading) < Name(b, reading) < Name(c, reading)
 
-  numbers_go_by_value_after_like_parts(a, 1, b, 0, reading)
+  numbers_go_by_value_after_like_parts(a, "-".size, b, 0, reading)
   numbers_go_by_value(b, c, 0, reading)
 }
 
@@ -82,5 +85,5 @@ pub proof fn a_version_goes_piece_by_piece(a: CName, b: CName, reading: Reading)
 
   claim Name(a, reading) < Name(b, reading)
 
-  numbers_go_by_value(a, b, 2, reading)
+  numbers_go_by_value(a, b, "1.".size, reading)
 }
