@@ -30,8 +30,8 @@ fn joined_runs(text: [u8]) -> List<[u8]> {
   runs
 }
 
-fn number_token(sign: Str, whole: [u8], decimals: [u8], places: Int) -> Token {
-  spelling = "{sign}{whole.utf8_lossy()}{decimals.utf8_lossy().pad_end(places, '0')}"
+fn number_token(sign: Str, whole: [u8], fraction: [u8], places: Int) -> Token {
+  spelling = "{sign}{whole.utf8_lossy()}{fraction.utf8_lossy().pad_end(places, '0')}"
   value = big.Integer.parse_decimal(spelling, max_digits: spelling.size) else panic("not digits")
   Token { rank: ranking['0'], value }
 }

@@ -65,13 +65,16 @@ pub proof fn has_no_circles_or_ties(a: Name, b: Name, c: Name) {
   claim if a.bytes != b.bytes { a < b or b < a }
 }
 
+// The code from here on shares nothing with the rules that it's proved against. A test `x` here
+// answers to `x_at` there, and a search `find_x` to `x`.
+
 fn is_letter(byte: u8) -> Bool { byte.is_letter() or byte >= 128 }
 fn is_separator(byte: u8) -> Bool { byte is ' ' | '\t' | '-' | '_' | '.' | '/' }
 
 // What follows a slash reads as the start of a name does.
 fn starts_name(name: [u8], at: Int) -> Bool { at == 0 or name[at - 1] == '/' }
 
-fn allows_sign(name: [u8], at: Int) -> Bool {
+fn sign_may_stand(name: [u8], at: Int) -> Bool {
   starts_name(name, at) or name[at - 1] is ' ' | '\t' | '_' | '(' | '[' | '=' | ','
 }
 
@@ -82,17 +85,17 @@ fn is_leading_point(name: [u8], at: Int, reading: Reading) -> Bool {
   reading.is_decimal
     and has_digit_next(name, at)
     and name[at] == '.'
-    and (allows_sign(name, at) or (name[at - 1] is '-' | '+' and allows_sign(name, at - 1)))
-    and not joins_digits(name, digits_end(name, at + 1))
+    and (sign_may_stand(name, at) or (name[at - 1] is '-' | '+' and sign_may_stand(name, at - 1)))
+    and not is_joint(name, find_digits_end(name, at + 1))
 }
 
 fn is_sign(name: [u8], at: Int, reading: Reading) -> Bool {
   name[at] is '-' | '+'
-    and allows_sign(name, at)
+    and sign_may_stand(name, at)
     and (has_digit_next(name, at) or is_leading_point(name, at + 1, reading))
 }
 
-fn is_in_gap(name: [u8], at: Int, reading: Reading) -> Bool {
+fn is_gap(name: [u8], at: Int, reading: Reading) -> Bool {
   is_separator(name[at])
     and not is_sign(name, at, reading)
     and not is_leading_point(name, at, reading)
@@ -106,17 +109,17 @@ fn sort_key(name: [u8], reading: Reading) -> List<u8> {
     invariant is_boundary(name, at, reading) and key == key_of(parts_until(name, at, reading))
 
     if name[at].is_digit() or is_leading_point(name, at, reading) {
-      point = digits_end(name, at)
+      point = find_digits_end(name, at)
       end = if reading.is_decimal { decimal_end(name, at, point) } else { point }
-      decimals = name[min(point + 1, end)..end]
-      has_minus = at > 0 and name[at - 1] == '-' and allows_sign(name, at - 1)
+      fraction = name[min(point + 1, end)..end]
+      has_minus = at > 0 and name[at - 1] == '-' and sign_may_stand(name, at - 1)
       key.push(reading.ranking['0'])
-      add_number(edit key, name[at..point], decimals, has_minus)
-      prove point == digits_stop(name, at)
+      add_number(edit key, unpad(name[at..point]), trim(fraction), has_minus)
+      prove point == digits_end(name, at)
       proof number_adds_its_key(name, at, reading)
       at = end
-    } else if is_in_gap(name, at, reading) {
-      end = gap_end(name, at, reading)
+    } else if is_gap(name, at, reading) {
+      end = find_gap_end(name, at, reading)
       is_indent = starts_name(name, at) and name[at..end].all(byte => byte is ' ' | '\t')
       if not is_indent { key.extend([reading.ranking[' '], gap_kind(name, at, end)]) }
       proof gap_adds_its_key(name, at, end, reading)
@@ -135,9 +138,9 @@ fn sort_key(name: [u8], reading: Reading) -> List<u8> {
   key
 }
 
-fn digits_end(name: [u8], start: Int) -> Int {
+fn find_digits_end(name: [u8], start: Int) -> Int {
   require 0 <= start <= name.size
-  claim result == digits_stop(name, start)
+  claim result == digits_end(name, start)
   claim start <= result <= name.size and (result == name.size or not name[result].is_digit())
   claim every at in start..result { name[at].is_digit() }
 
@@ -146,28 +149,28 @@ fn digits_end(name: [u8], start: Int) -> Int {
   end
 }
 
-fn joins_digits(name: [u8], at: Int) -> Bool {
+fn is_joint(name: [u8], at: Int) -> Bool {
   at > 0 and has_digit_next(name, at) and name[at] == '.' and name[at - 1].is_digit()
 }
 
 // Where a number ends, if name[start..point] is its whole part. If that has digits, it has a
 // fraction only if exactly two runs of digits are joined, since more are a version or a date.
 fn decimal_end(name: [u8], start: Int, point: Int) -> Int {
-  if start == point { return digits_end(name, point + 1) }
-  if not joins_digits(name, point) or joins_digits(name, start - 1) { return point }
+  if start == point { return find_digits_end(name, point + 1) }
+  if not is_joint(name, point) or is_joint(name, start - 1) { return point }
 
-  end = digits_end(name, point + 1)
-  if joins_digits(name, end) { point } else { end }
+  end = find_digits_end(name, point + 1)
+  if is_joint(name, end) { point } else { end }
 }
 
 // A slash is the last byte of its gap.
-fn gap_end(name: [u8], start: Int, reading: Reading) -> Int {
-  require 0 <= start < name.size, is_in_gap(name, start, reading)
+fn find_gap_end(name: [u8], start: Int, reading: Reading) -> Int {
+  require 0 <= start < name.size, is_gap(name, start, reading)
   claim start < result <= name.size and not continues_gap(name, result, reading)
   claim every at in start + 1..result { continues_gap(name, at, reading) }
 
   var end = start
-  while end < name.size and is_in_gap(name, end, reading) {
+  while end < name.size and is_gap(name, end, reading) {
     if name[end] == '/' { return end + 1 }
     end += 1
   }
@@ -208,11 +211,9 @@ const positive_mark: u8 = 3
 const negative_fraction_end: u8 = 255
 const positive_fraction_end: u8 = 0
 
-fn add_number(edit key: List<u8>, digits: [u8], decimals: [u8], has_minus: Bool) {
-  claim key == old key + spelled_key(unpadded(digits), trimmed(decimals), has_minus)
+fn add_number(edit key: List<u8>, whole: [u8], fraction: [u8], has_minus: Bool) {
+  claim key == old key + spelled_key(whole, fraction, has_minus)
 
-  whole = without_padding(digits)
-  fraction = without_trailing_zeros(decimals)
   if has_minus and not (whole.is_empty() and fraction.is_empty()) {
     key.grow_by(whole.size, negative_mark)
     key.push(negative_end)
@@ -228,7 +229,7 @@ fn add_number(edit key: List<u8>, digits: [u8], decimals: [u8], has_minus: Bool)
   }
 }
 
-fn without_padding(digits: [u8]) -> [u8] {
+fn unpad(digits: [u8]) -> [u8] {
   claim result == unpadded(digits)
 
   var start = 0
@@ -237,7 +238,7 @@ fn without_padding(digits: [u8]) -> [u8] {
   digits[start..]
 }
 
-fn without_trailing_zeros(digits: [u8]) -> [u8] {
+fn trim(digits: [u8]) -> [u8] {
   claim result == trimmed(digits)
 
   var end = digits.size

@@ -11,7 +11,7 @@ pub table Fragment | text: Str {
   full_wrap        | "4294967296"
   huge             | "340282366920938463463374607431768211456"
   half             | "0.5"
-  decimals         | ".250"
+  fraction         | ".250"
   minus            | "-"
   plus             | "+"
   space            | " "

@@ -22,7 +22,7 @@ proof fn digits_follow_the_folder(path: [u8], cut: Int, name: [u8], at: Int) {
   require is_path_to(path, cut, name), 0 <= at
 
   claim digits_start(path, cut + at) == cut + digits_start(name, at)
-  claim digits_stop(path, cut + at) == cut + digits_stop(name, at)
+  claim digits_end(path, cut + at) == cut + digits_end(name, at)
 }
 
 proof fn points_follow_the_folder(path: [u8], cut: Int, name: [u8], at: Int, reading: Reading) {
@@ -56,7 +56,7 @@ proof fn numbers_follow_the_folder(path: [u8], cut: Int, name: [u8], end: Int, r
   claim number_at(path, cut + start, reading) == number_at(name, start, reading)
 
   run = digits_start(name, end)
-  point = digits_stop(name, start)
+  point = digits_end(name, start)
   digits_follow_the_folder(path, cut, name, end)
   points_follow_the_folder(path, cut, name, run - 1, reading)
   digits_follow_the_folder(path, cut, name, start)

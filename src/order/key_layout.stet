@@ -24,7 +24,7 @@ spec fn spelled_key(whole: [u8], fraction: [u8], has_minus: Bool) -> [u8] {
 
 spec fn value_key(number: Number) -> [u8] {
   whole_key(digits_of(number.whole), number.has_minus)
-    + fraction_key(number.decimals, number.has_minus)
+    + fraction_key(number.fraction, number.has_minus)
 }
 
 spec fn gap_key(gap: Gap) -> u8 {

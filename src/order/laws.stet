@@ -106,7 +106,8 @@ spec fn has_no_measurement(name: [u8], reading: Reading) -> Bool {
   every at in 0..name.size { not is_point_at(name, at, reading) }
 }
 
-// Versions, dates and all other names without a measurement keep their order, with decimals or not.
+// Versions, dates and all other names without a measurement keep their order, with --decimal or
+// not.
 pub proof fn only_measurements_change_places(a: CName, b: CName, reading: Reading) {
   require has_no_measurement(a, reading), has_no_measurement(b, reading)
 

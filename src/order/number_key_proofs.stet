@@ -23,7 +23,7 @@ proof fn whole_keys_go_by_value(a: [u8], b: [u8]) {
 // Where the keys of two numbers first differ, if they have the same sign.
 spec fn deciding_magnitude_byte(a: Number, b: Number) -> Int {
   if a.whole != b.whole { return deciding_byte(digits_of(a.whole), digits_of(b.whole)) }
-  2 * digits_of(a.whole).size + 1 + shared_size(a.decimals, b.decimals, 0)
+  2 * digits_of(a.whole).size + 1 + shared_size(a.fraction, b.fraction, 0)
 }
 
 proof fn keys_go_by_magnitude(a: Number, b: Number) {
@@ -36,13 +36,13 @@ proof fn keys_go_by_magnitude(a: Number, b: Number) {
     is_lower_at(value_key(a), value_key(b), deciding_magnitude_byte(a, b))
   }
 
-  at = shared_size(a.decimals, b.decimals, 0)
+  at = shared_size(a.fraction, b.fraction, 0)
   magnitudes_go_by_digits(b, a, at, places_of(a, b))
   if a.whole != b.whole {
     whole_keys_go_by_value(digits_of(a.whole), digits_of(b.whole))
   } else {
     // Either `a` has the lower digit there, or its fraction has ended.
-    prove at < b.decimals.size and (at == a.decimals.size or a.decimals[at] < b.decimals[at])
+    prove at < b.fraction.size and (at == a.fraction.size or a.fraction[at] < b.fraction[at])
   }
 }
 

@@ -92,7 +92,7 @@ proof fn same_start_has_same_number(a: [u8], b: [u8], end: Int, reading: Reading
 
   run = digits_start(a, end)
   prove digits_start(b, end) == run
-  prove digits_stop(a, run) == end and digits_stop(b, run) == end
+  prove digits_end(a, run) == end and digits_end(b, run) == end
   same_start_has_same_point(a, b, end, run - 1, reading)
 }
 

@@ -5,10 +5,10 @@ part of order
 // A number, a gap or another character. A gap is a run of separators, which ends at any slash.
 spec data Part { rank: u8, number: Number? = none, gap: Gap? = none }
 
-// `decimals` are the digits after the point. A spec's Int has no limit, so a number is exact at any
+// `fraction` is the digits after the point. A spec's Int has no limit, so a number is exact at any
 // length.
-spec data Number { has_minus: Bool, whole: Int, decimals: [u8] }
-  where whole >= 0 and are_digits(decimals)
+spec data Number { has_minus: Bool, whole: Int, fraction: [u8] }
+  where whole >= 0 and are_digits(fraction)
 
 spec fn are_digits(bytes: [u8]) -> Bool {
   every at in 0..bytes.size { '0' <= bytes[at] <= '9' }
@@ -126,12 +126,12 @@ spec fn digits_start(name: [u8], end: Int) -> Int {
 }
 
 // Where the digits that begin at `start` end.
-spec fn digits_stop(name: [u8], start: Int) -> Int {
+spec fn digits_end(name: [u8], start: Int) -> Int {
   decreases name.size - start
   claim result >= start and (start > name.size or result <= name.size)
   claim not is_digit_at(name, result) and every at in start..result { is_digit_at(name, at) }
 
-  if is_digit_at(name, start) { digits_stop(name, start + 1) } else { start }
+  if is_digit_at(name, start) { digits_end(name, start + 1) } else { start }
 }
 
 // Whether a point joins two runs of digits there.
@@ -144,7 +144,7 @@ spec fn is_inner_point_at(name: [u8], at: Int, reading: Reading) -> Bool {
   reading.is_decimal
     and is_joint_at(name, at)
     and not is_joint_at(name, digits_start(name, at) - 1)
-    and not is_joint_at(name, digits_stop(name, at + 1))
+    and not is_joint_at(name, digits_end(name, at + 1))
 }
 
 // Whether there's a decimal point with no zero before it.
@@ -153,7 +153,7 @@ spec fn is_leading_point_at(name: [u8], at: Int, reading: Reading) -> Bool {
     and (sign_may_stand_at(name, at) or may_be_sign_at(name, at - 1))
     and is_digit_at(name, at + 1)
     and name[at] == '.'
-    and not is_joint_at(name, digits_stop(name, at + 1))
+    and not is_joint_at(name, digits_end(name, at + 1))
 }
 
 spec fn is_point_at(name: [u8], at: Int, reading: Reading) -> Bool {
@@ -168,8 +168,8 @@ spec fn number_start(name: [u8], end: Int, reading: Reading) -> Int {
 
 // Where the number that begins at `start` ends.
 spec fn number_end(name: [u8], start: Int, reading: Reading) -> Int {
-  end = digits_stop(name, start)
-  if is_point_at(name, end, reading) { digits_stop(name, end + 1) } else { end }
+  end = digits_end(name, start)
+  if is_point_at(name, end, reading) { digits_end(name, end + 1) } else { end }
 }
 
 spec fn starts_number(name: [u8], at: Int, reading: Reading) -> Bool {
@@ -185,20 +185,20 @@ spec fn has_minus_before(name: [u8], start: Int) -> Bool {
 spec fn number_at(name: [u8], start: Int, reading: Reading) -> Number {
   require 0 <= start <= name.size
 
-  point = digits_stop(name, start)
+  point = digits_end(name, start)
   end = number_end(name, start, reading)
   Number {
     has_minus: has_minus_before(name, start),
     whole: value_of_digits(name[start..point], 10),
-    decimals: if point < end { name[point + 1..end] } else { [] },
+    fraction: if point < end { name[point + 1..end] } else { [] },
   }
 }
 
 // Zeros at a number's end don't count, and nor does a minus before zero.
 spec fn shortest(number: Number) -> Number {
-  decimals = trimmed(number.decimals)
-  is_zero = number.whole == 0 and decimals.size == 0
-  Number { has_minus: number.has_minus and not is_zero, whole: number.whole, decimals }
+  fraction = trimmed(number.fraction)
+  is_zero = number.whole == 0 and fraction.size == 0
+  Number { has_minus: number.has_minus and not is_zero, whole: number.whole, fraction }
 }
 
 spec fn trimmed(digits: [u8]) -> [u8] {
@@ -214,7 +214,7 @@ spec fn trimmed(digits: [u8]) -> [u8] {
 }
 
 spec fn decimal_place(number: Number, at: Int) -> Int {
-  if 0 <= at < number.decimals.size { Int(number.decimals[at]) - '0' } else { 0 }
+  if 0 <= at < number.fraction.size { Int(number.fraction[at]) - '0' } else { 0 }
 }
 
 // What a number is worth without its sign, once its point has moved `places` to the right.
@@ -231,7 +231,7 @@ spec fn scaled(number: Number, places: Int) -> Int {
 }
 
 // Moving both points this far leaves two whole numbers, so nothing is rounded.
-spec fn places_of(a: Number, b: Number) -> Int { max(a.decimals.size, b.decimals.size) }
+spec fn places_of(a: Number, b: Number) -> Int { max(a.fraction.size, b.fraction.size) }
 
 spec fn is_less(a: Number, b: Number) -> Bool {
   scaled(a, places_of(a, b)) < scaled(b, places_of(a, b))

@@ -9,12 +9,12 @@ proof fn number_adds_its_key(name: [u8], start: Int, reading: Reading) {
     == key_of(parts_until(name, start, reading))
       + [reading.ranking['0']]
       + spelled_key(
-        unpadded(name[start..digits_stop(name, start)]),
-        trimmed(number_at(name, start, reading).decimals),
+        unpadded(name[start..digits_end(name, start)]),
+        trimmed(number_at(name, start, reading).fraction),
         has_minus_before(name, start),
       )
 
-  whole = name[start..digits_stop(name, start)]
+  whole = name[start..digits_end(name, start)]
   padding_adds_nothing(whole)
   value_has_one_spelling(unpadded(whole))
 }

@@ -15,7 +15,7 @@ proof fn magnitudes_go_by_digits(a: Number, b: Number, at: Int, places: Int) {
     if at < places and decimal_place(a, at) < decimal_place(b, at) { x < y }
   }
 
-  claim if a.whole == b.whole and a.decimals.is_prefix_of(b.decimals) { x <= y }
+  claim if a.whole == b.whole and a.fraction.is_prefix_of(b.fraction) { x <= y }
 
   if places > 0 { magnitudes_go_by_digits(a, b, at, places - 1) }
 }
@@ -47,7 +47,7 @@ proof fn shortening_keeps_the_order(a: Number, b: Number) {
 }
 
 spec fn is_shortest(number: Number) -> Bool {
-  if number.decimals.size > 0 { return number.decimals[number.decimals.size - 1] != '0' }
+  if number.fraction.size > 0 { return number.fraction[number.fraction.size - 1] != '0' }
   number.whole > 0 or not number.has_minus
 }
 
