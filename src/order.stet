@@ -68,6 +68,69 @@ pub proof fn has_no_circles_or_ties(a: Name, b: Name, c: Name) {
 // The code from here on shares nothing with the rules that it's proved against. A test `x` here
 // answers to `x_at` there, and a search `find_x` to `x`.
 
+fn sort_key(name: [u8], reading: Reading) -> List<u8> {
+  claim result == key_of(parts(name, reading))
+
+  var key = List<u8>(), at = 0
+  while at < name.size {
+    invariant is_key_until(key, name, at, reading)
+
+    at = if is_number(name, at, reading) {
+      read_number(edit key, name, at, reading)
+    } else if is_separator(name[at]) {
+      read_gap(edit key, name, at, reading)
+    } else {
+      read_character(edit key, name, at, reading)
+    }
+  }
+
+  key
+}
+
+// Each of the next three reads what starts at `at`, adds its key, and returns where it ends.
+
+fn read_number(edit key: List<u8>, name: [u8], at: Int, reading: Reading) -> Int {
+  proved require is_key_until(key, name, at, reading), is_number_at(name, at, reading)
+  claim is_key_until(key, name, result, reading)
+
+  has_minus = name[at] == '-'
+  start = if name[at] is '-' | '+' { at + 1 } else { at }
+  point = find_digits_end(name, start)
+  end = find_number_end(name, start, point, reading)
+  fraction = if point < end { name[point + 1..end] } else { [] }
+  key.push(reading.ranking['0'])
+  add_value(edit key, unpad(name[start..point]), trim(fraction), has_minus)
+  proof number_adds_its_key(name, start, reading)
+  end
+}
+
+fn read_gap(edit key: List<u8>, name: [u8], at: Int, reading: Reading) -> Int {
+  proved require is_key_until(key, name, at, reading), is_gap_at(name, at, reading)
+  claim is_key_until(key, name, result, reading)
+
+  end = find_gap_end(name, at, reading)
+  is_indent = starts_name(name, at) and name[at..end].all(byte => byte is ' ' | '\t')
+  if not is_indent { key.extend([reading.ranking[' '], gap_kind(name, at, end)]) }
+  proof gap_adds_its_key(name, at, end, reading)
+  end
+}
+
+fn read_character(edit key: List<u8>, name: [u8], at: Int, reading: Reading) -> Int {
+  proved require is_key_until(key, name, at, reading), at < name.size
+  proved require not is_number_at(name, at, reading), not is_separator_at(name, at)
+  claim is_key_until(key, name, result, reading)
+
+  key.push(reading.ranking[name[at]])
+
+  // A number right after a letter reads as if a space stood before it.
+  if is_letter(name[at]) and has_digit_next(name, at) {
+    key.extend([reading.ranking[' '], plain_gap])
+  }
+
+  proof character_adds_its_key(name, at, reading)
+  at + 1
+}
+
 fn is_letter(byte: u8) -> Bool { byte.is_letter() or byte >= 128 }
 fn is_separator(byte: u8) -> Bool { byte is ' ' | '\t' | '-' | '_' | '.' | '/' }
 
@@ -95,47 +158,22 @@ fn is_sign(name: [u8], at: Int, reading: Reading) -> Bool {
     and (has_digit_next(name, at) or is_leading_point(name, at + 1, reading))
 }
 
-fn is_gap(name: [u8], at: Int, reading: Reading) -> Bool {
-  is_separator(name[at])
-    and not is_sign(name, at, reading)
-    and not is_leading_point(name, at, reading)
+// Whether a number or its sign is there.
+fn is_number(name: [u8], at: Int, reading: Reading) -> Bool {
+  match name[at] {
+    '0'..='9' => true
+    '-' | '+' => is_sign(name, at, reading)
+    '.' => is_leading_point(name, at, reading)
+    else => false
+  }
 }
 
-fn sort_key(name: [u8], reading: Reading) -> List<u8> {
-  claim result == key_of(parts(name, reading))
+fn is_gap(name: [u8], at: Int, reading: Reading) -> Bool {
+  is_separator(name[at]) and not is_number(name, at, reading)
+}
 
-  var key = List<u8>(), at = 0
-  while at < name.size {
-    invariant is_boundary(name, at, reading) and key == key_of(parts_until(name, at, reading))
-
-    if name[at].is_digit() or is_leading_point(name, at, reading) {
-      point = find_digits_end(name, at)
-      end = if reading.is_decimal { decimal_end(name, at, point) } else { point }
-      fraction = name[min(point + 1, end)..end]
-      has_minus = at > 0 and name[at - 1] == '-' and sign_may_stand(name, at - 1)
-      key.push(reading.ranking['0'])
-      add_number(edit key, unpad(name[at..point]), trim(fraction), has_minus)
-      prove point == digits_end(name, at)
-      proof number_adds_its_key(name, at, reading)
-      at = end
-    } else if is_gap(name, at, reading) {
-      end = find_gap_end(name, at, reading)
-      is_indent = starts_name(name, at) and name[at..end].all(byte => byte is ' ' | '\t')
-      if not is_indent { key.extend([reading.ranking[' '], gap_kind(name, at, end)]) }
-      proof gap_adds_its_key(name, at, end, reading)
-      at = end
-    } else {
-      if not is_sign(name, at, reading) { key.push(reading.ranking[name[at]]) }
-      if is_letter(name[at]) and has_digit_next(name, at) {
-        key.extend([reading.ranking[' '], plain_gap])
-      }
-
-      proof character_adds_its_key(name, at, reading)
-      at += 1
-    }
-  }
-
-  key
+fn is_joint(name: [u8], at: Int) -> Bool {
+  at > 0 and has_digit_next(name, at) and name[at] == '.' and name[at - 1].is_digit()
 }
 
 fn find_digits_end(name: [u8], start: Int) -> Int {
@@ -149,15 +187,14 @@ fn find_digits_end(name: [u8], start: Int) -> Int {
   end
 }
 
-fn is_joint(name: [u8], at: Int) -> Bool {
-  at > 0 and has_digit_next(name, at) and name[at] == '.' and name[at - 1].is_digit()
-}
+// name[start..point] is the number's whole part, which may be empty, as in .25. The digits after a
+// point are its fraction, unless either end is joined to more digits, as in a version or a date.
+fn find_number_end(name: [u8], start: Int, point: Int, reading: Reading) -> Int {
+  proved require starts_number(name, start, reading), point == digits_end(name, start)
+  claim result == number_end(name, start, reading)
 
-// Where a number ends, if name[start..point] is its whole part. If that has digits, it has a
-// fraction only if exactly two runs of digits are joined, since more are a version or a date.
-fn decimal_end(name: [u8], start: Int, point: Int) -> Int {
-  if start == point { return find_digits_end(name, point + 1) }
-  if not is_joint(name, point) or is_joint(name, start - 1) { return point }
+  has_point = reading.is_decimal and has_digit_next(name, point) and name[point] == '.'
+  if not has_point or is_joint(name, start - 1) { return point }
 
   end = find_digits_end(name, point + 1)
   if is_joint(name, end) { point } else { end }
@@ -211,7 +248,7 @@ const positive_mark: u8 = 3
 const negative_fraction_end: u8 = 255
 const positive_fraction_end: u8 = 0
 
-fn add_number(edit key: List<u8>, whole: [u8], fraction: [u8], has_minus: Bool) {
+fn add_value(edit key: List<u8>, whole: [u8], fraction: [u8], has_minus: Bool) {
   claim key == old key + spelled_key(whole, fraction, has_minus)
 
   if has_minus and not (whole.is_empty() and fraction.is_empty()) {

@@ -1,6 +1,18 @@
 // Why `sort_key` writes the key of a name's parts. There's a lemma for each thing that it can read.
 part of order
 
+// Whether `key` is that of the name's first `at` bytes, which leave no part half read. A sign is
+// read with its number.
+spec fn is_key_until(key: [u8], name: [u8], at: Int, reading: Reading) -> Bool {
+  is_boundary(name, at, reading)
+    and not is_sign_at(name, at - 1, reading)
+    and key == key_of(parts_until(name, at, reading))
+}
+
+spec fn is_number_at(name: [u8], at: Int, reading: Reading) -> Bool {
+  is_digit_at(name, at) or is_sign_at(name, at, reading) or is_leading_point_at(name, at, reading)
+}
+
 proof fn number_adds_its_key(name: [u8], start: Int, reading: Reading) {
   require starts_number(name, start, reading)
 
