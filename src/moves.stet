@@ -1,5 +1,5 @@
 // Finds the fewest items to move. Items that aren't touched keep their relative order, so the best
-// plan leaves a longest sorted subsequence where it is, and moves the rest.
+// way leaves a longest sorted subsequence where it is, and moves the rest.
 part moves_proofs
 
 import ./order { Name }
@@ -84,7 +84,7 @@ pub fn fewest_moves(names: [Name]) -> List<Move> {
 pub proof fn no_moves_are_fewer(names: [Name], others: [Move]) {
   require is_in_order(names, after_moves(names.size, others))
 
-  claim if fewest_moves(names) returns plan { plan.size <= others.size }
+  claim if fewest_moves(names) returns moves { moves.size <= others.size }
 
   staying = untouched(names.size, others)
   inserting_mends_no_order(names, staying, others)

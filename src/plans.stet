@@ -1,4 +1,5 @@
-// Words a plan's steps, by making them on the list one after another.
+// Writes a plan, which is the text that words a list's steps. It makes them on the list one after
+// another, to see what each should say.
 import cli
 import ./moves
 import ./order { Name }
@@ -48,8 +49,8 @@ pub fn make(edit list: Rope<Name>, step: Step) {
   list.paste(step.to, run)
 }
 
-fn totals(plan: [Step], size: Int) -> Totals {
-  Totals { steps: plan.size, moved: plan.sum(step => Int(step.count)), size }
+fn totals(steps: [Step], size: Int) -> Totals {
+  Totals { steps: steps.size, moved: steps.sum(step => Int(step.count)), size }
 }
 
 fn chosen_steps(names: [Name], options: Options) -> List<Step> {
@@ -69,17 +70,17 @@ fn chosen_steps(names: [Name], options: Options) -> List<Step> {
 }
 
 pub fn write_plan<E>(names: [Name], options: Options, add: fn([u8]) fails E) {
-  plan = chosen_steps(names, options)
+  steps = chosen_steps(names, options)
   var list = if options.undo {
     rope.from_list(order.in_new_order(names))
   } else {
     rope.from_list(names)
   }
 
-  for at, step in plan {
+  for at, step in steps {
     add("{wording(list, step).line(at + 1)}\n")
     make(edit list, step)
   }
 
-  add("{totals(plan, names.size).line()}\n")
+  add("{totals(steps, names.size).line()}\n")
 }

@@ -58,35 +58,35 @@ spec fn fits(line: Line, above: [Line], names: [Name]) -> Bool {
   }
 }
 
-pub fn replayed(plan: [Line], names: [Name]) -> List<Name> {
+pub fn replayed(lines: [Line], names: [Name]) -> List<Name> {
   // No name is lost, added or altered.
   claim if succeeds { is_permutation(result, names) }
 
   // Every line fits, and the result is what the steps make of the list.
   claim if succeeds {
-    every at in 0..plan.size { fits(plan[at], plan[..at], names) }
+    every at in 0..lines.size { fits(lines[at], lines[..at], names) }
   }
 
-  claim if succeeds { result == after_lines(names, plan) }
+  claim if succeeds { result == after_lines(names, lines) }
 
-  if plan is not [:heading, ..] { fail BadLine { line_number: 1, problem: :no_heading } }
+  if lines is not [:heading, ..] { fail BadLine { line_number: 1, problem: :no_heading } }
 
   var list = rope.from_list(names), moved = 0
-  for at in 1..plan.size {
-    invariant list.items() == after_lines(names, plan[..at]) and moved == moved_by(plan[..at])
+  for at in 1..lines.size {
+    invariant list.items() == after_lines(names, lines[..at]) and moved == moved_by(lines[..at])
     invariant is_permutation(list.items(), names)
-    invariant every done in 0..at { fits(plan[done], plan[..done], names) }
+    invariant every done in 0..at { fits(lines[done], lines[..done], names) }
 
     totals = Totals { steps: at - 1, moved, size: names.size }
-    found: Problem? = if plan[at - 1] is :totals(_) {
+    found: Problem? = if lines[at - 1] is :totals(_) {
       :after_totals
     } else {
-      line_problem(plan[at], list, totals)
+      line_problem(lines[at], list, totals)
     }
 
     if found is some(problem) { fail BadLine { line_number: at + 1, problem } }
 
-    if plan[at] is :step(_, said) {
+    if lines[at] is :step(_, said) {
       proof steps.a_step_loses_nothing(list.items(), said.step)
       plans.make(edit list, said.step)
       moved += said.step.count

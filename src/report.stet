@@ -1,7 +1,7 @@
 // Words the findings about one list. Each section lists them, and ends with a line of totals.
 import ./circles
 import ./legacy { Verdict }
-import ./moves
+import ./moves { fewest_moves }
 import ./order { Name }
 import ./pairs
 import ./quoting { quoted }
@@ -44,10 +44,10 @@ fn omitted(found: Int, limit: Size?) -> Text {
 }
 
 pub fn write_moves<E>(names: [Name], add: fn([u8]) fails E) {
-  plan = moves.fewest_moves(names)
-  for move in plan {
+  moves = fewest_moves(names)
+  for move in moves {
     add("  move {quoted(names[move.from].bytes)} from line {move.from + 1} to line {move.to + 1}\n")
   }
 
-  add("  items to move: {plan.size} of {names.size}\n")
+  add("  items to move: {moves.size} of {names.size}\n")
 }

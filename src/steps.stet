@@ -2,7 +2,10 @@
 part steps_proofs
 
 import ./counts { Counts }
-import ./moves { Move }
+import ./moves {
+  Move, after_moves, are_top_down, can_stay, fewest_moves, staying_positions, untouched,
+  with_inserted,
+}
 import ./order { Name }
 
 // Moves `count` neighbors together. The first of them is at `from` just before the step, and at
@@ -44,10 +47,10 @@ pub fn single_steps(names: [Name]) -> List<Step> {
   claim are_within(result, names.size) and after_steps(names, result) == order.in_new_order(names)
   claim every step in result { step.count == 1 }
   claim every others: List<Int> {
-    if moves.can_stay(names, others) { moved_by(result) <= names.size - others.size }
+    if can_stay(names, others) { moved_by(result) <= names.size - others.size }
   }
 
-  steps = one_at_a_time(names.size, moves.fewest_moves(names))
+  steps = one_at_a_time(names.size, fewest_moves(names))
   proof names_follow_their_positions(names, steps)
   steps
 }
@@ -55,25 +58,25 @@ pub fn single_steps(names: [Name]) -> List<Step> {
 // The list is kept as groups. Group 0 is the top, and group p + 1 starts as the item at p. A step
 // empties its item's group, and adds the item to the group of the staying item that ends up nearest
 // above it. An item's position is then the size of all that's before it, so only sizes are stored.
-fn one_at_a_time(size: Size, plan: [Move]) -> List<Step> {
-  proved require moves.are_top_down(plan, size)
+fn one_at_a_time(size: Size, moves: [Move]) -> List<Step> {
+  proved require are_top_down(moves, size)
   claim are_within(result, size)
-    and after_steps(range_list(0, size), result) == moves.after_moves(size, plan)
-  claim moved_by(result) == plan.size and every step in result { step.count == 1 }
+    and after_steps(range_list(0, size), result) == after_moves(size, moves)
+  claim moved_by(result) == moves.size and every step in result { step.count == 1 }
 
-  staying = moves.staying_positions(size, plan)
+  staying = staying_positions(size, moves)
   var sizes = Counts(List.filled_by(size + 1, group => min(group, 1))), steps = List<Step>()
-  spec var groups = first_groups(size), settled = staying_groups(size, plan)
-  proof groups_start_right(size, plan)
-  for at, move in plan {
+  spec var groups = first_groups(size), settled = staying_groups(size, moves)
+  proof groups_start_right(size, moves)
+  for at, move in moves {
     invariant are_sizes_of(sizes.values, groups)
-      and are_groups_after(size, plan, at, groups, settled)
+      and are_groups_after(size, moves, at, groups, settled)
     invariant are_within(steps, size)
       and after_steps(range_list(0, size), steps) == joined(groups, size + 1)
     invariant moved_by(steps) == at and every step in steps { step.count == 1 }
 
     spec emptied = groups.with_item_at(move.from + 1, [])
-    proof a_move_keeps_groups(size, plan, at, groups, settled)
+    proof a_move_keeps_groups(size, moves, at, groups, settled)
     passed = move.to - at
     target = if passed == 0 { 0 } else { staying[passed - 1] + 1 }
     from = sizes.sum_before(move.from + 1)
@@ -121,7 +124,11 @@ pub fn in_blocks(singles: [Step]) -> List<Step> {
 // One step that does the work of both, if the one item of `next` stands directly below the block's
 // before it moves, and lands directly below them too.
 fn taken_along(block: Step, next: Step) -> Step? {
-  // A block that goes down passes that item, which takes its place. It rises as the item leaves.
+  // `from` is where that item is once the block has moved, and `to` is where the block ends up.
+  // - Going down, the block passes the item, which rises to the block's old place. Taking the item
+  //   out from above the block then lifts the block by one.
+  // - Going up, the block leaves the item where it was, just past the block's old place. The item
+  //   is below the block, so taking it out doesn't shift the block.
   (from, to) = if block.to > block.from {
     (Int(block.from), block.to - 1)
   } else {
@@ -132,18 +139,18 @@ fn taken_along(block: Step, next: Step) -> Step? {
   Step { from: block.from, count: block.count + 1, to }
 }
 
-// The way back from where `plan` ends.
-pub fn undone(plan: [Step]) -> List<Step> {
-  claim moved_by(result) == moved_by(plan)
+// The way back from where `steps` end.
+pub fn undone(steps: [Step]) -> List<Step> {
+  claim moved_by(result) == moved_by(steps)
   claim every list: List<Name> {
-    if are_within(plan, list.size) {
-      are_within(result, list.size) and after_steps(after_steps(list, plan), result) == list
+    if are_within(steps, list.size) {
+      are_within(result, list.size) and after_steps(after_steps(list, steps), result) == list
     }
   }
 
-  back = plan.reversed().map(step => Step { from: step.to, count: step.count, to: step.from })
-  prove every list: List<Name> { after_steps(after_steps(list, plan), back) == list } by {
-    going_back_retraces(list, plan, back, plan.size)
+  back = steps.reversed().map(step => Step { from: step.to, count: step.count, to: step.from })
+  prove every list: List<Name> { after_steps(after_steps(list, steps), back) == list } by {
+    going_back_retraces(list, steps, back, steps.size)
   }
 
   back

@@ -20,7 +20,7 @@ fn expect_right_steps(numbers: [Int]) {
   singles = single_steps(names)
   for has_blocks in [false, true] {
     steps = if has_blocks { in_blocks(singles) } else { singles }
-    expect steps == steps_model.steps_for(names.size, moves.fewest_moves(names), has_blocks)
+    expect steps == steps_model.steps_for(names.size, fewest_moves(names), has_blocks)
     expect after(numbers, steps) == numbers.sorted()
     expect after(numbers.sorted(), undone(steps)) == numbers
     expect steps.all(step => step.from != step.to)

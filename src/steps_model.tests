@@ -10,18 +10,18 @@ pub fn make(edit list: List<Int>, step: Step) {
 
 fn position(list: [Int], item: Int) -> Int { list.find(item) else panic("an item was lost") }
 
-pub fn steps_for(size: Int, plan: [Move], has_blocks: Bool) -> List<Step> {
+pub fn steps_for(size: Int, moves: [Move], has_blocks: Bool) -> List<Step> {
   var list = List.filled_by(size, at => at)
-  var goal = list.filter(at => not plan.any(move => move.from == at))
-  for move in plan { goal.insert(move.to, move.from) }
+  var goal = list.filter(at => not moves.any(move => move.from == at))
+  for move in moves { goal.insert(move.to, move.from) }
 
   var found = List<Step>(), done = 0
-  while done < plan.size {
-    first = plan[done]
+  while done < moves.size {
+    first = moves[done]
     from = position(list, first.from)
     var count = 1
     while has_blocks
-        and plan.get(done + count) is some(next)
+        and moves.get(done + count) is some(next)
         and position(list, next.from) == from + count
         and position(goal, next.from) == position(goal, first.from) + count {
       count += 1

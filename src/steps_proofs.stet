@@ -24,47 +24,47 @@ spec fn first_group(group: Int) -> [Int] {
   if group > 0 { [group - 1] } else { [] }
 }
 
-spec fn staying_group(group: Int, plan: [Move]) -> [Int] {
-  if plan.any(move => move.from == group - 1) { [] } else { first_group(group) }
+spec fn staying_group(group: Int, moves: [Move]) -> [Int] {
+  if moves.any(move => move.from == group - 1) { [] } else { first_group(group) }
 }
 
 spec fn first_groups(size: Int) -> [[Int]] {
   range_list(0, size + 1).map(group => first_group(group))
 }
 
-spec fn staying_groups(size: Int, plan: [Move]) -> [[Int]] {
-  range_list(0, size + 1).map(group => staying_group(group, plan))
+spec fn staying_groups(size: Int, moves: [Move]) -> [[Int]] {
+  range_list(0, size + 1).map(group => staying_group(group, moves))
 }
 
 // The group that the move at `at` adds its item to.
-spec fn target_of(size: Int, plan: [Move], at: Int) -> Int {
-  move = plan.get(at) else return 0
-  (moves.untouched(size, plan).get(move.to - at - 1) else -1) + 1
+spec fn target_of(size: Int, moves: [Move], at: Int) -> Int {
+  move = moves.get(at) else return 0
+  (untouched(size, moves).get(move.to - at - 1) else -1) + 1
 }
 
 // `groups` is the list after `done` steps. `settled` leaves out the items that have yet to move, so
 // it's the list that `done` moves give, once all the items have been taken out.
 spec fn are_groups_after(
   size: Int,
-  plan: [Move],
+  moves: [Move],
   done: Int,
   groups: [[Int]],
   settled: [[Int]],
 ) -> Bool {
-  0 <= done <= plan.size
+  0 <= done <= moves.size
     and groups.size == size + 1
     and settled.size == size + 1
-    and joined(settled, size + 1) == moves.with_inserted(moves.untouched(size, plan), plan[..done])
-    and (every at in done..plan.size {
-      plan[at].from < size
-        and groups[plan[at].from + 1] == [Int(plan[at].from)]
-        and settled[plan[at].from + 1].size == 0
+    and joined(settled, size + 1) == with_inserted(untouched(size, moves), moves[..done])
+    and (every at in done..moves.size {
+      moves[at].from < size
+        and groups[moves[at].from + 1] == [Int(moves[at].from)]
+        and settled[moves[at].from + 1].size == 0
     })
     and (every group in 0..size + 1 {
-      groups[group] == settled[group] or any at in done..plan.size { plan[at].from + 1 == group }
+      groups[group] == settled[group] or any at in done..moves.size { moves[at].from + 1 == group }
     })
-    and every at in done..plan.size {
-      joined(settled, target_of(size, plan, at) + 1).size == plan[at].to - at + done
+    and every at in done..moves.size {
+      joined(settled, target_of(size, moves, at) + 1).size == moves[at].to - at + done
     }
 }
 
@@ -116,74 +116,74 @@ proof fn regrouping_is_a_step(groups: [[Int]], source: Int, target: Int, step: S
   adding_inserts(emptied, target, source - 1, groups.size)
 }
 
-proof fn first_groups_join(size: Int, plan: [Move], end: Int) {
+proof fn first_groups_join(size: Int, moves: [Move], end: Int) {
   require 0 <= end <= size
   decreases end
 
   claim joined(first_groups(size), end + 1) == range_list(0, end)
-  claim joined(staying_groups(size, plan), end + 1) == moves.untouched(end, plan)
+  claim joined(staying_groups(size, moves), end + 1) == untouched(end, moves)
 
-  if end > 0 { first_groups_join(size, plan, end - 1) }
+  if end > 0 { first_groups_join(size, moves, end - 1) }
 }
 
-proof fn staying_items_rise(size: Int, plan: [Move]) {
+proof fn staying_items_rise(size: Int, moves: [Move]) {
   require size >= 0
   decreases size
 
-  staying = moves.untouched(size, plan)
+  staying = untouched(size, moves)
   claim every i in 0..staying.size {
-    0 <= staying[i] < size and moves.untouched(staying[i] + 1, plan).size == i + 1
+    0 <= staying[i] < size and untouched(staying[i] + 1, moves).size == i + 1
   }
 
   claim every j in 0..staying.size {
     every i in 0..j { staying[i] < staying[j] }
   }
 
-  if size > 0 { staying_items_rise(size - 1, plan) }
+  if size > 0 { staying_items_rise(size - 1, moves) }
 }
 
-proof fn target_is_a_staying_group(size: Int, plan: [Move], at: Int) {
-  require size >= 0, moves.are_top_down(plan, size), 0 <= at < plan.size
+proof fn target_is_a_staying_group(size: Int, moves: [Move], at: Int) {
+  require size >= 0, are_top_down(moves, size), 0 <= at < moves.size
 
-  target = target_of(size, plan, at)
-  claim 0 <= target <= size and moves.untouched(target, plan).size == plan[at].to - at
-  claim every move in plan { move.from + 1 != target }
-  claim every later in at..plan.size { target <= target_of(size, plan, later) <= size }
+  target = target_of(size, moves, at)
+  claim 0 <= target <= size and untouched(target, moves).size == moves[at].to - at
+  claim every move in moves { move.from + 1 != target }
+  claim every later in at..moves.size { target <= target_of(size, moves, later) <= size }
 
-  staying_items_rise(size, plan)
+  staying_items_rise(size, moves)
 }
 
-proof fn groups_start_right(size: Int, plan: [Move]) {
-  require size >= 0, moves.are_top_down(plan, size)
+proof fn groups_start_right(size: Int, moves: [Move]) {
+  require size >= 0, are_top_down(moves, size)
 
-  claim are_groups_after(size, plan, 0, first_groups(size), staying_groups(size, plan))
+  claim are_groups_after(size, moves, 0, first_groups(size), staying_groups(size, moves))
   claim joined(first_groups(size), size + 1) == range_list(0, size)
 
-  first_groups_join(size, plan, size)
-  prove every at in 0..plan.size {
-    joined(staying_groups(size, plan), target_of(size, plan, at) + 1).size == plan[at].to - at
+  first_groups_join(size, moves, size)
+  prove every at in 0..moves.size {
+    joined(staying_groups(size, moves), target_of(size, moves, at) + 1).size == moves[at].to - at
   } by {
-    target_is_a_staying_group(size, plan, at)
-    first_groups_join(size, plan, target_of(size, plan, at))
+    target_is_a_staying_group(size, moves, at)
+    first_groups_join(size, moves, target_of(size, moves, at))
   }
 }
 
-proof fn a_move_keeps_groups(size: Int, plan: [Move], at: Int, groups: [[Int]], settled: [[Int]]) {
-  require size >= 0, moves.are_top_down(plan, size), 0 <= at < plan.size
-  require are_groups_after(size, plan, at, groups, settled)
+proof fn a_move_keeps_groups(size: Int, moves: [Move], at: Int, groups: [[Int]], settled: [[Int]]) {
+  require size >= 0, are_top_down(moves, size), 0 <= at < moves.size
+  require are_groups_after(size, moves, at, groups, settled)
 
-  item = Int(plan[at].from)
-  target = target_of(size, plan, at)
+  item = Int(moves[at].from)
+  target = target_of(size, moves, at)
   claim 0 <= target <= size and groups[item + 1] == [item]
   claim are_groups_after(
     size,
-    plan,
+    moves,
     at + 1,
     with_added(groups.with_item_at(item + 1, []), target, item),
     with_added(settled, target, item),
   )
 
-  target_is_a_staying_group(size, plan, at)
+  target_is_a_staying_group(size, moves, at)
   adding_inserts(settled, target, item, size + 1)
 }
 
@@ -235,9 +235,9 @@ spec fn is_opposite(a: Step, b: Step) -> Bool {
   a.from == b.to and a.count == b.count and a.to == b.from
 }
 
-spec fn is_way_back(back: [Step], plan: [Step]) -> Bool {
-  back.size == plan.size
-    and every at in 0..back.size { is_opposite(back[at], plan[plan.size - 1 - at]) }
+spec fn is_way_back(back: [Step], steps: [Step]) -> Bool {
+  back.size == steps.size
+    and every at in 0..back.size { is_opposite(back[at], steps[steps.size - 1 - at]) }
 }
 
 proof fn the_opposite_step_undoes(list: [Name], step: Step, back: Step) {
@@ -246,15 +246,15 @@ proof fn the_opposite_step_undoes(list: [Name], step: Step, back: Step) {
   claim after_step(after_step(list, step), back) == list
 }
 
-proof fn going_back_retraces(list: [Name], plan: [Step], back: [Step], count: Int) {
-  require is_way_back(back, plan), 0 <= count <= plan.size
+proof fn going_back_retraces(list: [Name], steps: [Step], back: [Step], count: Int) {
+  require is_way_back(back, steps), 0 <= count <= steps.size
   decreases count
 
-  left = plan.size - count
-  claim after_steps(after_steps(list, plan), back[..count]) == after_steps(list, plan[..left])
+  left = steps.size - count
+  claim after_steps(after_steps(list, steps), back[..count]) == after_steps(list, steps[..left])
 
   if count > 0 {
-    going_back_retraces(list, plan, back, count - 1)
-    the_opposite_step_undoes(after_steps(list, plan[..left]), plan[left], back[count - 1])
+    going_back_retraces(list, steps, back, count - 1)
+    the_opposite_step_undoes(after_steps(list, steps[..left]), steps[left], back[count - 1])
   }
 }
