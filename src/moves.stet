@@ -71,6 +71,7 @@ pub fn fewest_moves(names: [Name]) -> List<Move> {
 
   staying = longest_sorted_subsequence(names)
   var moving = other_positions(staying, names.size)
+  proof the_rest_are_left_over(staying, names.size)
   moving.sort_with((a, b) => names[a] < names[b])
   moves = insertions(names, staying, moving)
   proof the_rest_are_untouched(names.size, staying, moves)
@@ -95,21 +96,26 @@ pub proof fn no_moves_are_fewer(names: [Name], others: [Move]) {
 pub fn staying_positions(size: Size, moves: [Move]) -> List<Int> {
   claim result == untouched(size, moves)
 
-  var is_moving = List.filled(size, false)
-  for done, move in moves {
-    invariant every at in 0..size {
-      is_moving[at] == any i in 0..done { moves[i].from == at }
-    }
+  other_positions(moves.map(move => Int(move.from)), size)
+}
 
-    is_moving[move.from] = true
+// The positions below `size` that aren't in `taken`, from the lowest.
+fn other_positions(taken: [Int], size: Size) -> List<Int> {
+  claim result == left_over(taken, size)
+
+  var is_taken = List.filled(size, false)
+  for done, position in taken {
+    invariant every at in 0..size { is_taken[at] == taken[..done].has(at) }
+
+    is_taken[position] = true
   }
 
-  var staying = List<Int>()
+  var others = List<Int>()
   for at in 0..size {
-    if not is_moving[at] { staying.push(at) }
+    if not is_taken[at] { others.push(at) }
   }
 
-  staying
+  others
 }
 
 // Merges the moving items into the staying ones. Each lands after those that were moved before it,
@@ -140,24 +146,6 @@ fn insertions(names: [Name], staying: [Int], moving: [Int]) -> List<Move> {
   }
 
   moves
-}
-
-// Returns the positions below `size` that aren't in `ascending`.
-fn other_positions(ascending: [Int], size: Size) -> List<Int> {
-  proved require is_ascending(ascending), are_positions(ascending, size)
-  claim are_positions(result, size) and is_permutation(ascending + result, range_list(0, size))
-
-  var others = List<Int>(), passed = 0
-  for at in 0..size {
-    invariant 0 <= passed <= ascending.size
-      and (passed == ascending.size or ascending[passed] >= at)
-    invariant are_positions(others, size)
-    invariant is_permutation(ascending[..passed] + others, range_list(0, at))
-
-    if passed < ascending.size and ascending[passed] == at { passed += 1 } else { others.push(at) }
-  }
-
-  others
 }
 
 // Returns its positions. This is patience sorting, which takes n log n steps.

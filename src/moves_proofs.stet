@@ -121,6 +121,26 @@ proof fn insertion_keeps_order(
   )
 }
 
+spec fn left_over(taken: [Int], size: Int) -> [Int] {
+  range_list(0, size).filter(at => not taken.has(at))
+}
+
+proof fn the_rest_are_left_over(ascending: [Int], size: Int) {
+  require size >= 0, is_ascending(ascending), are_positions(ascending, size)
+  decreases size
+
+  claim are_positions(left_over(ascending, size), size)
+  claim is_permutation(ascending + left_over(ascending, size), range_list(0, size))
+
+  if ascending.last() == size - 1 {
+    earlier = ascending[..ascending.size - 1]
+    the_rest_are_left_over(earlier, size - 1)
+    filter_same(range_list(0, size - 1), at => not ascending.has(at), at => not earlier.has(at))
+  } else if size > 0 {
+    the_rest_are_left_over(ascending, size - 1)
+  }
+}
+
 proof fn nothing_is_lost(list: [Int], moves: [Move]) {
   require every i in 0..moves.size { moves[i].to <= list.size + i }
   decreases moves.size
