@@ -3,7 +3,7 @@ part circles_proofs
 
 import bitset { BitSet }
 import ./legacy { CName, Verdict, answers, has_asked }
-import ./limits { has_room, shown_count }
+import ./show_limit { has_room, shown_count }
 
 // first < second < third < first. `first` is the lowest position, so each circle has one spelling.
 pub data Circle { first: Size, second: Size, third: Size }

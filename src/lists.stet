@@ -1,5 +1,6 @@
 // Reads a saved list, which has one name on each line.
 import io
+import ./file_lines { lines_in }
 import ./legacy { CName }
 import ./order { Name, Reading }
 
@@ -19,23 +20,4 @@ pub fn read_names(take input: io.Reader, reading: Reading) -> List<Name> {
   }
 
   names
-}
-
-// The lines of a list or a plan, without their endings and byte-order marks.
-pub fn lines_in(contents: [u8]) -> List<[u8]> {
-  var lines = contents.split('\n').map(line => name_on(line))
-
-  // What follows the last LF is an item only if there's a name in it.
-  if lines.last() is some(rest) and rest.is_empty() { lines.truncate(lines.size - 1) }
-
-  lines
-}
-
-const byte_order_mark: Str = "\u{feff}"
-
-// Every line is read alike, since shuffling or joining lists can put a file's first line anywhere.
-fn name_on(line: [u8]) -> [u8] {
-  var name = line.trim_end_chars("\r")
-  while name.strip_prefix(byte_order_mark) is some(rest) { name = rest }
-  name
 }

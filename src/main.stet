@@ -2,6 +2,7 @@
 import cli
 import io
 import system
+import ./file_lines { lines_in }
 import ./legacy { Legacy }
 import ./lists
 import ./order { Name, Reading }
@@ -122,7 +123,7 @@ fn print_plans(files: Files, options: plans.Options, ordering: Ordering) {
 
 fn read_plan(file: cli.FileOrDash) -> List<Line> {
   contents = io.reader_or_stdin(file.path()).read_all() catch e { fail BadInput { message: "{e}" } }
-  lists.lines_in(contents).map(line => plan_lines.parse(line))
+  lines_in(contents).map(line => plan_lines.parse(line))
 }
 
 fn print_replayed(plan: cli.FileOrDash, file: cli.FileOrDash) {

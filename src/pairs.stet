@@ -1,6 +1,6 @@
 // Asks the old code about every pair of different names in a list.
 import ./legacy { CName, Verdict, answers, has_asked }
-import ./limits { has_room, shown_count }
+import ./show_limit { has_room, shown_count }
 import ./order { Name, Reading }
 
 // Returns each name once, in the new order. The new verdict on a pair is then just their positions,
