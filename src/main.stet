@@ -49,7 +49,8 @@ Replay is cli.Cli { plan as "PLAN", file as "FILE" }
 Ordering is cli.Cli
 Listing is cli.Cli { show as "--show N" }
 
-type Section = pairs | circles | moves
+// What can be printed under a list's heading.
+type Section = pairs(Listing) | circles(Listing) | moves | steps(plans.Options)
 
 type BadInput { message: LogLine }
 
@@ -90,33 +91,20 @@ fn print_names(names: [Name]) {
 
 fn heading(file: cli.FileOrDash) -> Text { "list {quoted(system.raw_name_bytes(file.text()))}\n" }
 
-// Every list is read first, so that a bad file doesn't leave half a report.
-fn read_lists(files: Files, ordering: Ordering) -> List<List<Name>> {
-  files.map(file => read_list(file, ordering))
-}
-
-fn print_report(files: Files, sections: [Section], limit: Size?, ordering: Ordering) {
-  saved = read_lists(files, ordering)
+fn print_sections(files: Files, sections: [Section], ordering: Ordering) {
+  // Every list is read first, so that a bad file doesn't leave half a report.
+  saved = files.map(file => read_list(file, ordering))
   io.with_stdout(add => {
     for at, names in saved {
       add(heading(files[at]))
       for section in sections {
         match section {
-          :pairs => report.write_pairs(names, limit, add)
-          :circles => report.write_circles(names, limit, add)
+          :pairs(listing) => report.write_pairs(names, listing.show, add)
+          :circles(listing) => report.write_circles(names, listing.show, add)
           :moves => report.write_moves(names, add)
+          :steps(options) => plans.write_plan(names, options, add)
         }
       }
-    }
-  })
-}
-
-fn print_plans(files: Files, options: plans.Options, ordering: Ordering) {
-  saved = read_lists(files, ordering)
-  io.with_stdout(add => {
-    for at, names in saved {
-      add(heading(files[at]))
-      plans.write_plan(names, options, add)
     }
   })
 }
@@ -150,11 +138,12 @@ fn run(command: Command) {
   claim before lists.read_names(_, reading) { reading.is_decimal == has_decimal_option(command) }
 
   match command {
-    :report(files, listing, ordering) => print_report(files, Section.all, listing.show, ordering)
-    :pairs(files, listing, ordering) => print_report(files, [:pairs], listing.show, ordering)
-    :circles(files, listing, ordering) => print_report(files, [:circles], listing.show, ordering)
-    :moves(files, ordering) => print_report(files, [:moves], none, ordering)
-    :steps(files, options, ordering) => print_plans(files, options, ordering)
+    :report(files, listing, ordering) =>
+      print_sections(files, [:pairs(listing), :circles(listing), :moves], ordering)
+    :pairs(files, listing, ordering) => print_sections(files, [:pairs(listing)], ordering)
+    :circles(files, listing, ordering) => print_sections(files, [:circles(listing)], ordering)
+    :moves(files, ordering) => print_sections(files, [:moves], ordering)
+    :steps(files, options, ordering) => print_sections(files, [:steps(options)], ordering)
     :replay(files) => print_replayed(files.plan, files.file)
     :sort(file, ordering) => print_sorted(file, ordering)
   }
