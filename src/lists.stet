@@ -6,18 +6,28 @@ import ./order { Name, Reading }
 
 pub data ZeroByte { line_number: Int }
 
-// An empty line is a name too, so that an item's position is always its line number.
+// Reads the names ready to be compared.
 pub fn read_names(take input: io.Reader, reading: Reading) -> List<Name> {
   claim if succeeds {
     every name in result { name.is_read_by(reading) }
   }
 
-  contents = input.read_all()
   var names = List<Name>()
-  for at, line in lines_in(contents) {
-    bytes = CName.of(copy line) else fail ZeroByte { line_number: at + 1 }
-    names.push(Name(bytes, reading))
-  }
-
+  read_each(input, bytes => names.push(Name(bytes, reading)))
   names
+}
+
+// Reads just the names' bytes.
+pub fn read_plain_names(take input: io.Reader) -> List<CName> {
+  var names = List<CName>()
+  read_each(input, bytes => names.push(bytes))
+  names
+}
+
+// An empty line is a name too, so that an item's position is always its line number.
+fn read_each(take input: io.Reader, keep: fn(take CName)) {
+  contents = input.read_all()
+  for at, line in lines_in(contents) {
+    keep(CName.of(copy line) else fail ZeroByte { line_number: at + 1 })
+  }
 }

@@ -3,7 +3,7 @@ import cli
 import io
 import system
 import ./file_lines { lines_in }
-import ./legacy { Legacy }
+import ./legacy { CName, Legacy }
 import ./lists
 import ./order { Name, Reading }
 import ./plan_lines { Line }
@@ -54,9 +54,12 @@ type Section = pairs(Listing) | circles(Listing) | moves | steps(plans.Options)
 
 type BadInput { message: LogLine }
 
-fn read_list(file: cli.FileOrDash, ordering: Ordering) -> List<Name> {
-  reading = Reading { ranking: Legacy.ranking(), is_decimal: ordering.decimal }
-  lists.read_names(io.reader_or_stdin(file.path()), reading) catch e {
+// Calls `parse` on the file, and words any failure.
+fn read_input<T>(
+  file: cli.FileOrDash,
+  parse: fn(take io.Reader) -> T fails io.Error | lists.ZeroByte,
+) -> T {
+  parse(io.reader_or_stdin(file.path())) catch e {
     fail match e {
       io.Error(problem) => BadInput { message: "{problem}" }
       lists.ZeroByte(found) => BadInput {
@@ -64,6 +67,11 @@ fn read_list(file: cli.FileOrDash, ordering: Ordering) -> List<Name> {
       }
     }
   }
+}
+
+fn read_list(file: cli.FileOrDash, ordering: Ordering) -> List<Name> {
+  reading = Reading { ranking: Legacy.ranking(), is_decimal: ordering.decimal }
+  read_input(file, input => lists.read_names(input, reading))
 }
 
 spec fn as_lines(names: [Name]) -> [u8] { names.flat_map(name => name.bytes + ['\n']) }
@@ -75,15 +83,17 @@ fn print_sorted(file: cli.FileOrDash, ordering: Ordering) {
     }
   }
 
-  print_names(order.in_new_order(read_list(file, ordering)))
+  print_names(order.in_new_order(read_list(file, ordering)), name => name.bytes)
 }
 
-fn print_names(names: [Name]) {
-  claim if succeeds { io.printed() == as_lines(names) }
+fn print_names<T>(names: [T], bytes_of: fn(T) -> [u8]) {
+  claim if succeeds {
+    io.printed() == names.flat_map(name => bytes_of(name) + ['\n'])
+  }
 
   io.with_stdout(add => {
     for name in names {
-      add(name.bytes)
+      add(bytes_of(name))
       add("\n")
     }
   })
@@ -110,19 +120,19 @@ fn print_sections(files: Files, sections: [Section], ordering: Ordering) {
 }
 
 fn read_plan(file: cli.FileOrDash) -> List<Line> {
-  contents = io.reader_or_stdin(file.path()).read_all() catch e { fail BadInput { message: "{e}" } }
+  contents = read_input(file, input => input.read_all())
   lines_in(contents).map(line => plan_lines.parse(line))
 }
 
 fn print_replayed(plan: cli.FileOrDash, file: cli.FileOrDash) {
   lines = read_plan(plan)
-  saved = read_list(file, Ordering { decimal: false })  // A replay never compares two names.
+  saved = read_input(file, input => lists.read_plain_names(input))
   names = replay.replayed(lines, saved) catch e {
     problem = system.unquoted_line(e.problem.message())
     fail BadInput { message: "{plan}: line {e.line_number}: {problem}" }
   }
 
-  print_names(names)
+  print_names(names, name => name)
 }
 
 spec fn has_decimal_option(command: Command) -> Bool {

@@ -1,6 +1,7 @@
 // Writes a plan, which is the text that words a list's steps. It makes them on the list one after
 // another, to see what each should say.
 import cli
+import ./legacy { CName }
 import ./moves
 import ./order { Name }
 import ./plan_lines { Totals, Wording }
@@ -16,31 +17,31 @@ pub data Options {
 pub Options is cli.Cli
 
 // Whether the step is within `list`, and names its first item and the one that's then above it.
-pub spec fn is_true_of(said: Wording, list: [Name]) -> Bool {
+pub spec fn is_true_of(said: Wording, list: [CName]) -> Bool {
   step = said.step
   step.is_within(list.size)
-    and spells(said.item.bytes, list[step.from].bytes)
+    and spells(said.item.bytes, list[step.from])
     and if said.above is some(name) {
-      step.to > 0 and spells(name.bytes, after_step(list, step)[step.to - 1].bytes)
+      step.to > 0 and spells(name.bytes, after_step(list, step)[step.to - 1])
     } else {
       step.to == 0
     }
 }
 
 // `list` is as it stands just before the step.
-pub fn wording(list: Rope<Name>, step: Step) -> Wording {
+pub fn wording(list: Rope<CName>, step: Step) -> Wording {
   claim result.step == step
   claim if step.is_within(list.items().size) { is_true_of(result, list.items()) }
 
-  item = quoted(list.item(step.from).bytes)
+  item = quoted(list.item(step.from))
   if step.to == 0 { return Wording { step, item, above: none } }
 
   // An item that the step passes on its way down is still below the step's own items.
   above = if step.to <= step.from { step.to - 1 } else { step.to - 1 + step.count }
-  Wording { step, item, above: quoted(list.item(above).bytes) }
+  Wording { step, item, above: quoted(list.item(above)) }
 }
 
-pub fn make(edit list: Rope<Name>, step: Step) {
+pub fn make(edit list: Rope<CName>, step: Step) {
   claim if step.is_within((old list).items().size) {
     list.items() == after_step((old list).items(), step)
   }
@@ -69,14 +70,11 @@ fn chosen_steps(names: [Name], options: Options) -> List<Step> {
   if options.undo { steps.undone(forward) } else { forward }
 }
 
+fn as_rope(names: [Name]) -> Rope<CName> { rope.from_list(names.map(name => name.bytes)) }
+
 pub fn write_plan<E>(names: [Name], options: Options, add: fn([u8]) fails E) {
   steps = chosen_steps(names, options)
-  var list = if options.undo {
-    rope.from_list(order.in_new_order(names))
-  } else {
-    rope.from_list(names)
-  }
-
+  var list = if options.undo { as_rope(order.in_new_order(names)) } else { as_rope(names) }
   for at, step in steps {
     add("{wording(list, step).line(at + 1)}\n")
     make(edit list, step)

@@ -1,5 +1,5 @@
 // Makes a plan's steps on a list, if every line of the plan fits.
-import ./order { Name }
+import ./legacy { CName }
 import ./plan_lines { Line, Totals, Wording }
 import ./plans
 import ./rope { Rope }
@@ -36,7 +36,7 @@ pub fn Problem.message(self) -> Text {
 }
 
 // The list once the steps on these lines have been made.
-spec fn after_lines(names: [Name], lines: [Line]) -> [Name] {
+spec fn after_lines(names: [CName], lines: [Line]) -> [CName] {
   line = lines.last() else return names
   before = after_lines(names, lines[..lines.size - 1])
   if line is :step(_, said) { steps.after_step(before, said.step) } else { before }
@@ -47,7 +47,7 @@ spec fn moved_by(lines: [Line]) -> Int {
 }
 
 // Whether `line` is in its place after the lines `above`, and is true of the list as they leave it.
-spec fn fits(line: Line, above: [Line], names: [Name]) -> Bool {
+spec fn fits(line: Line, above: [Line], names: [CName]) -> Bool {
   previous = above.last() else return line is :heading
   previous is not :totals(_) and match line {
     :heading | :out_of_form => false
@@ -58,7 +58,7 @@ spec fn fits(line: Line, above: [Line], names: [Name]) -> Bool {
   }
 }
 
-pub fn replayed(lines: [Line], names: [Name]) -> List<Name> {
+pub fn replayed(lines: [Line], names: [CName]) -> List<CName> {
   // No name is lost, added or altered.
   claim if succeeds { is_permutation(result, names) }
 
@@ -97,7 +97,7 @@ pub fn replayed(lines: [Line], names: [Name]) -> List<Name> {
 }
 
 // `list` and `totals` are as the steps above the line have left them.
-fn line_problem(line: Line, list: Rope<Name>, totals: Totals) -> Problem? {
+fn line_problem(line: Line, list: Rope<CName>, totals: Totals) -> Problem? {
   match line {
     :out_of_form => :out_of_form
     :heading => :second_heading
@@ -107,7 +107,7 @@ fn line_problem(line: Line, list: Rope<Name>, totals: Totals) -> Problem? {
   }
 }
 
-fn step_problem(said: Wording, list: Rope<Name>) -> Problem? {
+fn step_problem(said: Wording, list: Rope<CName>) -> Problem? {
   claim if result is none { plans.is_true_of(said, list.items()) }
 
   step = said.step

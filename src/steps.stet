@@ -38,7 +38,7 @@ pub spec fn after_steps<T: Exact>(list: [T], steps: [Step]) -> [T] {
 
 pub spec fn moved_by(steps: [Step]) -> Int { steps.sum(step => Int(step.count)) }
 
-pub proof fn a_step_loses_nothing(list: [Name], step: Step) {
+pub proof fn a_step_loses_nothing<T: Exact>(list: [T], step: Step) {
   claim is_permutation(after_step(list, step), list)
 }
 
