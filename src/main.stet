@@ -3,7 +3,6 @@ import cli
 import io
 import system
 import ./file_lines { lines_in }
-import ./legacy { CName, Legacy }
 import ./lists
 import ./order { Name, Reading }
 import ./plan_lines { Line }
@@ -15,19 +14,19 @@ import ./report
 // Sorts item 2 before item 10. A FILE has one name on each line, and - is standard input.
 type Command =
   // list the pairs, the circles and the moves
-  | report(files: Files, Listing, Ordering)
+  | report(files: Files, Listing, order.Options)
   // list the pairs on which the old and the new order differ
-  | pairs(files: Files, Listing, Ordering)
+  | pairs(files: Files, Listing, order.Options)
   // list the triples that the old code orders in a circle
-  | circles(files: Files, Listing, Ordering)
+  | circles(files: Files, Listing, order.Options)
   // list the fewest items to move in each list
-  | moves(files: Files, Ordering)
+  | moves(files: Files, order.Options)
   // list those moves as steps to make one at a time
-  | steps(files: Files, plans.Options, Ordering)
+  | steps(files: Files, plans.Options, order.Options)
   // make a plan's steps on a list, and print the result
   | replay(Replay)
   // print a list in the new order
-  | sort(file: cli.FileOrDash, Ordering)
+  | sort(file: cli.FileOrDash, order.Options)
 
 type Files = List<cli.FileOrDash>
   where it.size > 0 and it.count(file => file.file() is none) <= 1,
@@ -37,16 +36,11 @@ data Listing {
   show: Size?,  // list only the first N pairs and circles, and count the rest
 }
 
-data Ordering {
-  decimal: Bool,  // read digits, a point and digits as one number, so 1.25 is before 1.5
-}
-
 data Replay { plan: cli.FileOrDash, file: cli.FileOrDash }
   where plan.file() is not none or file.file() is not none, "only one of PLAN and FILE can be -"
 
 Command is cli.Cli
 Replay is cli.Cli { plan as "PLAN", file as "FILE" }
-Ordering is cli.Cli
 Listing is cli.Cli { show as "--show N" }
 
 // What can be printed under a list's heading.
@@ -69,14 +63,13 @@ fn read_input<T>(
   }
 }
 
-fn read_list(file: cli.FileOrDash, ordering: Ordering) -> List<Name> {
-  reading = Reading { ranking: Legacy.ranking(), is_decimal: ordering.decimal }
-  read_input(file, input => lists.read_names(input, reading))
+fn read_list(file: cli.FileOrDash, ordering: order.Options) -> List<Name> {
+  read_input(file, input => lists.read_names(input, Reading(ordering)))
 }
 
 spec fn as_lines(names: [Name]) -> [u8] { names.flat_map(name => name.bytes + ['\n']) }
 
-fn print_sorted(file: cli.FileOrDash, ordering: Ordering) {
+fn print_sorted(file: cli.FileOrDash, ordering: order.Options) {
   claim if succeeds {
     any read_list(_, given) returned names {
       given == ordering and io.printed() == as_lines(order.in_new_order(names))
@@ -101,7 +94,7 @@ fn print_names<T>(names: [T], bytes_of: fn(T) -> [u8]) {
 
 fn heading(file: cli.FileOrDash) -> Text { "list {quoted(system.raw_name_bytes(file.text()))}\n" }
 
-fn print_sections(files: Files, sections: [Section], ordering: Ordering) {
+fn print_sections(files: Files, sections: [Section], ordering: order.Options) {
   // Every list is read first, so that a bad file doesn't leave half a report.
   saved = files.map(file => read_list(file, ordering))
   io.with_stdout(add => {
@@ -145,7 +138,9 @@ spec fn has_decimal_option(command: Command) -> Bool {
 
 fn run(command: Command) {
   // Every command reads every list as the option says, so they all mean the same new order.
-  claim before lists.read_names(_, reading) { reading.is_decimal == has_decimal_option(command) }
+  claim before lists.read_names(_, reading) {
+    reading.options.decimal == has_decimal_option(command)
+  }
 
   match command {
     :report(files, listing, ordering) =>

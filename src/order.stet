@@ -11,11 +11,20 @@ part order/key_layout, order/sort_key_proofs, order/key_proofs, order/number_key
 // Other lemmas, by their subject.
 part order/reading_proofs, order/digit_proofs, order/value_proofs, order/folder_proofs
 
-import ./legacy { CName, Ranking }
+import cli
+import ./legacy { CName, Legacy, Ranking }
 
-// All that decides a name's key, apart from the name. With `is_decimal`, a measurement such as 1.25
-// is one number.
-pub data Reading { ranking: Ranking, is_decimal: Bool = false }
+pub data Options {
+  decimal: Bool,  // read digits, a point and digits as one number, so 1.25 is before 1.5
+}
+
+pub Options is cli.Cli
+
+// All that decides a name's key, apart from the name.
+pub data Reading { ranking: Ranking, options: Options }
+
+// Characters rank as they do in the C code.
+pub fn Reading.new(options: Options) -> Reading { Reading { ranking: Legacy.ranking(), options } }
 
 // Names whose keys are equal, such as "item 02" and "Item 2", go by their own bytes.
 pub type Name { key: List<u8>, pub readonly bytes: CName }
@@ -145,7 +154,7 @@ fn has_digit_next(name: [u8], at: Int) -> Bool { at + 1 < name.size and name[at 
 
 // Whether a measurement starts there with its point, as .25 does.
 fn is_leading_point(name: [u8], at: Int, reading: Reading) -> Bool {
-  reading.is_decimal
+  reading.options.decimal
     and has_digit_next(name, at)
     and name[at] == '.'
     and (sign_may_stand(name, at) or (name[at - 1] is '-' | '+' and sign_may_stand(name, at - 1)))
@@ -193,7 +202,7 @@ fn find_number_end(name: [u8], start: Int, point: Int, reading: Reading) -> Int 
   proved require starts_number(name, start, reading), point == digits_end(name, start)
   claim result == number_end(name, start, reading)
 
-  has_point = reading.is_decimal and has_digit_next(name, point) and name[point] == '.'
+  has_point = reading.options.decimal and has_digit_next(name, point) and name[point] == '.'
   if not has_point or is_joint(name, start - 1) { return point }
 
   end = find_digits_end(name, point + 1)

@@ -1,10 +1,9 @@
 import random
-import ./legacy { Legacy }
 import ./new_model
-import ./samples { Fragment, spelled }
+import ./samples { Fragment, real_reading, spelled }
 
 fn name(text: Str, is_decimal: Bool = false) -> Name {
-  Name(copy text.bytes, Reading { ranking: Legacy.ranking(), is_decimal })
+  Name(copy text.bytes, real_reading(is_decimal))
 }
 
 fn rises(texts: [Str]) -> Bool { texts.map(text => name(text)).is_sorted() }
@@ -53,7 +52,7 @@ const characters: List<u8> =
   List.filled_by(255, at => u8(at + 1)).filter(byte => not "0123456789 \t-_./".bytes.has(byte))
 
 test "a space is read before a number after each letter, and after no other character" {
-  reading = Reading { ranking: Legacy.ranking() }
+  reading = real_reading()
   for byte in characters {
     is_first = Name(['x', byte, '2'], reading) < Name(['x', byte, ' ', '3'], reading)
     expect is_first == letters.has(byte)
@@ -80,7 +79,7 @@ test "digits that are added to a number make another number, and not a copy" {
 }
 
 test "a point starts an extension before each letter, and before no other character" {
-  reading = Reading { ranking: Legacy.ranking() }
+  reading = real_reading()
   for byte in characters {
     is_first = Name(['x', '.', byte, 'z'], reading) < Name(['x', ' ', byte, 'y'], reading)
     expect is_first == letters.has(byte)
@@ -142,7 +141,7 @@ test "coordinates go by their values, from the first to the last" (points: List<
 }
 
 test "a sign may follow just the characters that the README lists" {
-  reading = Reading { ranking: Legacy.ranking() }
+  reading = real_reading()
   for byte in characters + concat([" \t-_./"]) {
     is_sign = Name(['x', byte, '-', '3'], reading) < Name(['x', byte, '-', '2'], reading)
     expect is_sign == " \t_([=/,".bytes.has(byte)
@@ -178,7 +177,7 @@ test "names that would tie go by their bytes" {
 }
 
 test "other characters rank as the old code ranks them" {
-  reading = Reading { ranking: Legacy.ranking() }
+  reading = real_reading()
   for a in characters {
     // The endings show that a tie between the characters lets the rest of the name decide.
     first = Name(['x', a, 'z'], reading)
@@ -272,7 +271,7 @@ test "a measurement reads the same without its zero, wherever a sign may stand" 
 }
 
 test "what follows a measurement is never taken for more of its digits" {
-  reading = Reading { ranking: Legacy.ranking(), is_decimal: true }
+  reading = real_reading(is_decimal: true)
   (low, high) = each(("1", "1.01"), ("1.5", "1.59"), ("-1.01", "-1"), ("-1.59", "-1.5"))
   for byte in characters + concat([" /"]) {
     expect Name(concat([low]) + [byte], reading) < Name(concat([high]) + [byte], reading)

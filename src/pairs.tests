@@ -1,10 +1,9 @@
-import ./legacy { Legacy }
-import ./samples { Fragment, spelled }
+import ./samples { Fragment, real_reading, spelled }
 
 test "each pair that differs is found once, with its names in the new order" (
   spellings: List<List<Fragment>>,
 ) {
-  reading = Reading { ranking: Legacy.ranking() }
+  reading = real_reading()
   names = spellings.map(fragments => Name(spelled(fragments).into_bytes(), reading))
   var expected = Map<(List<u8>, List<u8>), Verdict>()
   for a in names {

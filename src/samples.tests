@@ -1,3 +1,11 @@
+// What the tests make their names from.
+import ./order { Options, Reading }
+
+// How the program reads a name.
+pub fn real_reading(is_decimal: Bool = false) -> Reading {
+  Reading(Options { decimal: is_decimal })
+}
+
 // Generated text seldom has numbers, signs or separators, so tests build names from these.
 pub table Fragment | text: Str {
   letter           | "a"

@@ -1,11 +1,11 @@
-import ./legacy { Legacy }
+import ./samples { real_reading }
 import ./steps_model
 
 // There are few of these, so that a generated list has repeats.
 type Number = Int where 0 <= it <= 12
 
 fn items(numbers: [Int]) -> List<Name> {
-  reading = order.Reading { ranking: Legacy.ranking() }
+  reading = real_reading()
   numbers.map(number => Name(copy "item {number}".bytes, reading))
 }
 

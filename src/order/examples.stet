@@ -6,7 +6,7 @@ part of order
 spec fn starts_with_whole(name: [u8], start: [u8], reading: Reading) -> Bool {
   start.is_prefix_of(name)
     and not is_digit_at(name, start.size)
-    and not (reading.is_decimal and is_joint_at(name, start.size))
+    and not (reading.options.decimal and is_joint_at(name, start.size))
 }
 
 pub proof fn case_does_not_hide_a_number(a: CName, b: CName, reading: Reading) {
@@ -62,7 +62,7 @@ pub proof fn a_minus_counts_after_a_slash(a: CName, b: CName, reading: Reading) 
 }
 
 pub proof fn a_smaller_drill_goes_first(a: CName, b: CName, reading: Reading) {
-  require reading.is_decimal
+  require reading.options.decimal
   require starts_with_whole(a, "0.125", reading), starts_with_whole(b, "0.5", reading)
 
   claim Name(a, reading) < Name(b, reading)
@@ -71,7 +71,7 @@ pub proof fn a_smaller_drill_goes_first(a: CName, b: CName, reading: Reading) {
 }
 
 pub proof fn a_missing_zero_does_not_hide_a_size(a: CName, b: CName, c: CName, reading: Reading) {
-  require reading.is_decimal, starts_with_whole(a, "-.5", reading)
+  require reading.options.decimal, starts_with_whole(a, "-.5", reading)
   require starts_with_whole(b, "0.125", reading), starts_with_whole(c, ".25", reading)
 
   claim Name(a, reading) < Name(b, reading) < Name(c, reading)

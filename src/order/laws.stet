@@ -111,7 +111,7 @@ spec fn has_no_measurement(name: [u8], reading: Reading) -> Bool {
 pub proof fn only_measurements_change_places(a: CName, b: CName, reading: Reading) {
   require has_no_measurement(a, reading), has_no_measurement(b, reading)
 
-  spec plain = Reading { ..reading, is_decimal: false }
+  spec plain = Reading { ..reading, options: Options { decimal: false } }
   claim (Name(a, reading) < Name(b, reading)) == (Name(a, plain) < Name(b, plain))
 
   only_points_change_parts(a, a.size, reading)

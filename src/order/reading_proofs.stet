@@ -137,7 +137,7 @@ proof fn only_points_change_parts(name: [u8], end: Int, reading: Reading) {
   decreases end
 
   claim parts_until(name, end, reading)
-    == parts_until(name, end, Reading { ..reading, is_decimal: false })
+    == parts_until(name, end, Reading { ..reading, options: Options { decimal: false } })
 
   if is_digit_at(name, end - 1) {
     only_points_change_parts(name, digits_start(name, end), reading)

@@ -141,7 +141,7 @@ spec fn is_joint_at(name: [u8], at: Int) -> Bool {
 
 // Whether that's a decimal point, which it isn't if either run is joined to a third.
 spec fn is_inner_point_at(name: [u8], at: Int, reading: Reading) -> Bool {
-  reading.is_decimal
+  reading.options.decimal
     and is_joint_at(name, at)
     and not is_joint_at(name, digits_start(name, at) - 1)
     and not is_joint_at(name, digits_end(name, at + 1))
@@ -149,7 +149,7 @@ spec fn is_inner_point_at(name: [u8], at: Int, reading: Reading) -> Bool {
 
 // Whether there's a decimal point with no zero before it.
 spec fn is_leading_point_at(name: [u8], at: Int, reading: Reading) -> Bool {
-  reading.is_decimal
+  reading.options.decimal
     and (sign_may_stand_at(name, at) or may_be_sign_at(name, at - 1))
     and is_digit_at(name, at + 1)
     and name[at] == '.'
