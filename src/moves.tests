@@ -1,12 +1,4 @@
-import ./samples { real_reading }
-
-// There are few of these, so that a generated list has repeats.
-type Number = Int where 0 <= it <= 12
-
-fn items(numbers: [Int]) -> List<Name> {
-  reading = real_reading()
-  numbers.map(number => Name(copy "item {number}".bytes, reading))
-}
+import ./samples { ItemNumber, items }
 
 fn replayed(numbers: [Int], moves: [Move]) -> List<Int> {
   var list = List<Int>()
@@ -55,6 +47,6 @@ test "every list of five items gets the best moves" {
   }
 }
 
-test "any list gets the best moves" (numbers: List<Number>) {
+test "any list gets the best moves" (numbers: List<ItemNumber>) {
   expect has_best_moves(numbers.map(number => Int(number)))
 }

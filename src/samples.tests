@@ -1,5 +1,5 @@
 // What the tests make their names from.
-import ./order { Options, Reading }
+import ./order { Name, Options, Reading }
 
 // How the program reads a name.
 pub fn real_reading(is_decimal: Bool = false) -> Reading {
@@ -31,3 +31,12 @@ pub table Fragment | text: Str {
 }
 
 pub fn spelled(fragments: [Fragment]) -> Text { fragments.map(fragment => fragment.text).join("") }
+
+// There are few of these, so that a generated list has repeats.
+pub type ItemNumber = Int where 0 <= it <= 12
+
+// Names that sort as these numbers do.
+pub fn items(numbers: [Int]) -> List<Name> {
+  reading = real_reading()
+  numbers.map(number => Name(copy "item {number}".bytes, reading))
+}

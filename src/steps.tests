@@ -1,13 +1,5 @@
-import ./samples { real_reading }
+import ./samples { ItemNumber, items }
 import ./steps_model
-
-// There are few of these, so that a generated list has repeats.
-type Number = Int where 0 <= it <= 12
-
-fn items(numbers: [Int]) -> List<Name> {
-  reading = real_reading()
-  numbers.map(number => Name(copy "item {number}".bytes, reading))
-}
 
 fn after(numbers: [Int], steps: [Step]) -> List<Int> {
   var list = copy numbers
@@ -38,12 +30,12 @@ test "every list of five items gets the model's steps" {
   }
 }
 
-test "any list gets the model's steps" (numbers: List<Number>) {
+test "any list gets the model's steps" (numbers: List<ItemNumber>) {
   expect_right_steps(numbers.map(number => Int(number)))
 }
 
 type RunSize = Int where 1 <= it <= 4
 
-test "and so does a list that's made of ascending runs" (runs: List<(Number, RunSize)>) {
+test "and so does a list that's made of ascending runs" (runs: List<(ItemNumber, RunSize)>) {
   expect_right_steps(runs.flat_map(((first, size)) => List.filled_by(size, at => 2 * first + at)))
 }

@@ -38,11 +38,15 @@ pub fn steps_for(size: Int, moves: [Move], has_blocks: Bool) -> List<Step> {
   found
 }
 
-// The lines of the plan that makes these steps, and the list before each step and at the end. It
-// takes names that need no escapes.
-pub fn worded(names: [Text], steps: [Step]) -> (List<Text>, List<Text>) {
+pub data WordedPlan {
+  lines: List<Text>,
+  stages: List<List<Text>>,  // The list before each step, and at the end.
+}
+
+// The plan that makes these steps. It takes names that need no escapes.
+pub fn worded(names: [Text], steps: [Step]) -> WordedPlan {
   var list = List.filled_by(names.size, at => at), moved = 0
-  var lines: List<Text> = ["list \"-\"\n"], stages: List<Text> = [printed(names, list)]
+  var lines: List<Text> = [`list "-"`], stages: List<List<Text>> = [copy names]
   for at, step in steps {
     item = names[list[step.from]]
     make(edit list, step)
@@ -50,15 +54,13 @@ pub fn worded(names: [Text], steps: [Step]) -> (List<Text>, List<Text>) {
     others = if step.count == 1 { "" } else { " and the next {step.count - 1}" }
     ending = if step.to == 0 { "at the top" } else { "after \"{names[list[step.to - 1]]}\"" }
     places = "from line {step.from + 1} to line {step.to + 1}"
-    lines.push("  step {at + 1}: move \"{item}\"{others} {places}, {ending}\n")
-    stages.push(printed(names, list))
+    lines.push("  step {at + 1}: move \"{item}\"{others} {places}, {ending}")
+    stages.push(list.map(saved => names[saved]))
   }
 
-  lines.push("  steps: {steps.size}, items to move: {moved} of {names.size}\n")
-  (lines, stages)
+  lines.push("  steps: {steps.size}, items to move: {moved} of {names.size}")
+  WordedPlan { lines, stages }
 }
-
-fn printed(names: [Text], list: [Int]) -> Text { list.map(at => "{names[at]}\n").join("") }
 
 // The moves in what the moves command printed.
 pub fn moves_in(report: Str) -> List<Move> {

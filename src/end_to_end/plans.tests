@@ -277,8 +277,8 @@ fn expect_the_model_steps(names: [Text], has_blocks: Bool, is_decimal: Bool) {
   moves = steps_model.moves_in(run_command("moves -{decimal}", input: saved).stdout)
   forward = steps_model.steps_for(names.size, moves, has_blocks)
   back = forward.reversed().map(step => Step { from: step.to, count: step.count, to: step.from })
-  plan = steps_model.worded(names, forward).0.join("")
-  undo = steps_model.worded(sorted, back).0.join("")
+  plan = as_file(steps_model.worded(names, forward).lines)
+  undo = as_file(steps_model.worded(sorted, back).lines)
   expect run_command(command, input: saved) == CommandResult { stdout: plan }
   expect run_command("{command} --undo", input: saved) == CommandResult { stdout: undo }
   expect run_replay(plan, saved) == CommandResult { stdout: sorted_text(saved, is_decimal) }
@@ -312,11 +312,11 @@ test "replay makes any steps that fit, cut short after any line" (
     Step { from: from % (names.size - count + 1), count, to: to % (names.size - count + 1) }
   })
 
-  (lines, stages) = steps_model.worded(names, made)
+  plan = steps_model.worded(names, made)
   with_tool(() => {
-    for kept in 1..=lines.size {
-      expect run_replay(lines[..kept].join(""), stages[0])
-        == CommandResult { stdout: stages[min(kept - 1, made.size)] }
+    for kept in 1..=plan.lines.size {
+      expect run_replay(as_file(plan.lines[..kept]), as_file(names))
+        == CommandResult { stdout: as_file(plan.stages[min(kept - 1, made.size)]) }
     }
   })
 }
