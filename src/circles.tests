@@ -55,6 +55,6 @@ test "it finds what trying every triple finds" (size: Few, seed: u64, limit: Siz
   expect finds_the_same(size, seed, limit)
 }
 
-test "and so it does when a set takes several words" {
+test "it finds what trying every triple finds when a bit set takes several words" {
   expect finds_the_same(each(64, 65, 140), 1, none) and finds_the_same(140, 2, 1000)
 }

@@ -13,7 +13,7 @@ test "a step reads back as it was written, whatever its names hold" (
   expect parse(wording.line(number)) == :step(number, wording)
 }
 
-test "and so do the totals" (steps: Size, moved: Size, size: Size) {
+test "the totals read back as they were written" (steps: Size, moved: Size, size: Size) {
   totals = Totals { steps, moved, size }
   expect parse(totals.line()) == :totals(totals)
 }

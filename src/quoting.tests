@@ -23,12 +23,12 @@ test "an invisible character is escaped" {
   expect quoted("a{hidden}b") == "\"a{codec.escape_bytes(hidden)}b\""
 }
 
-test "and so is one that passes for a space, or has no agreed shape" {
+test "a character that passes for a space, or has no agreed shape, is escaped" {
   blank = each("\u{a0}", "\u{2009}", "\u{2800}", "\u{3000}", "\u{e000}", "\u{10ffff}")
   expect quoted("a{blank}b") == "\"a{codec.escape_bytes(blank)}b\""
 }
 
-test "and so is a letter, mark or symbol whose shape is blank" {
+test "a letter, mark or symbol whose shape is blank is escaped" {
   blank = each("\u{2800}", "\u{fffc}", "\u{13441}", "\u{13442}", "\u{16fe4}", "\u{1d159}")
   expect quoted("a{blank}b") == "\"a{codec.escape_bytes(blank)}b\""
 }

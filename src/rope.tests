@@ -39,7 +39,7 @@ test "a rope holds what a list would, and stays balanced" (size: Length, run: Le
   expect_what_a_list_does(size, run, seed)
 }
 
-test "and so does a deep one, for runs of any length" {
+test "a deep rope holds what a list would, and stays balanced, for runs of any length" {
   expect_what_a_list_does(each(64, 65, 5000), each(1, 70, 5000), 1)
 }
 

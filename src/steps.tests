@@ -36,6 +36,6 @@ test "any list gets the model's steps" (numbers: List<ItemNumber>) {
 
 type RunSize = Int where 1 <= it <= 4
 
-test "and so does a list that's made of ascending runs" (runs: List<(ItemNumber, RunSize)>) {
+test "a list of ascending runs gets the model's steps" (runs: List<(ItemNumber, RunSize)>) {
   expect_right_steps(runs.flat_map(((first, size)) => List.filled_by(size, at => 2 * first + at)))
 }
