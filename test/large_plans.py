@@ -1,20 +1,8 @@
 #!/usr/bin/env python3
-# Runs steps and replay in the built program, $PROGRAM, on a million names.
-import os
+# Runs steps and replay in the built program, on a million names.
 import random
-import subprocess
 
-
-def run(*arguments):
-    command = [os.environ["PROGRAM"], *arguments]
-    return subprocess.run(command, stdout=subprocess.PIPE, text=True, check=True).stdout.splitlines()
-
-
-def save(path, lines):
-    with open(path, "w") as file:
-        file.writelines(line + "\n" for line in lines)
-    return path
-
+from program import run, save
 
 random.seed(1)
 size = 1_000_000
