@@ -74,8 +74,9 @@ pub proof fn has_no_circles_or_ties(a: Name, b: Name, c: Name) {
   claim if a.bytes != b.bytes { a < b or b < a }
 }
 
-// The code from here on shares nothing with the rules that it's proved against. A test `x` here
-// answers to `x_at` there, and a search `find_x` to `x`.
+// The code from here on is kept apart from the spec functions that it's proved against, so that one
+// slip can't change both. Where it has a counterpart there, a predicate `x` answers to `x_at`, and
+// a search `find_x` to `x`.
 
 fn sort_key(name: [u8], reading: Reading) -> List<u8> {
   claim result == key_of(parts(name, reading))
@@ -181,6 +182,7 @@ fn is_gap(name: [u8], at: Int, reading: Reading) -> Bool {
   is_separator(name[at]) and not is_number(name, at, reading)
 }
 
+// Whether a point joins two runs of digits there.
 fn is_joint(name: [u8], at: Int) -> Bool {
   at > 0 and has_digit_next(name, at) and name[at] == '.' and name[at - 1].is_digit()
 }
