@@ -83,6 +83,7 @@ fn sort_key(name: [u8], reading: Reading) -> List<u8> {
 
   var key = List<u8>(), at = 0
   while at < name.size {
+    // Each of the three readers needs this, and leaves it true.
     invariant is_key_until(key, name, at, reading)
 
     at = if is_number(name, at, reading) {
@@ -121,7 +122,6 @@ fn read_gap(edit key: List<u8>, name: [u8], at: Int, reading: Reading) -> Int {
   end = find_gap_end(name, at, reading)
   is_indent = starts_name(name, at) and name[at..end].all(byte => byte is ' ' | '\t')
   if not is_indent { key.extend([reading.ranking[' '], gap_kind(name, at, end)]) }
-  proof gap_adds_its_key(name, at, end, reading)
   end
 }
 
@@ -137,7 +137,6 @@ fn read_character(edit key: List<u8>, name: [u8], at: Int, reading: Reading) -> 
     key.extend([reading.ranking[' '], plain_gap])
   }
 
-  proof character_adds_its_key(name, at, reading)
   at + 1
 }
 

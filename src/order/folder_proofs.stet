@@ -57,7 +57,6 @@ proof fn numbers_follow_the_folder(path: [u8], cut: Int, name: [u8], end: Int, r
 
   run = digits_start(name, end)
   point = digits_end(name, start)
-  digits_follow_the_folder(path, cut, name, end)
   points_follow_the_folder(path, cut, name, run - 1, reading)
   digits_follow_the_folder(path, cut, name, start)
   points_follow_the_folder(path, cut, name, point, reading)
