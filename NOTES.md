@@ -6,7 +6,7 @@ None.
 ## Rules that must always hold
 1. However I shuffle a list, it sorts the same, with no name lost or added.
 2. The new order never goes in a circle, and two different names never tie.
-3. Item 2 comes before item 10: numbers go by their exact value, however long they are, however many zeros pad them, and whether or not either has a space between the word and its number. A word ends in a letter. With `--decimal`, so do measurements, however many digits stand on either side of the point, and whether or not a zero stands before it.
+3. Item 2 comes before item 10: numbers go by their exact value, however long they are, however many zeros pad them, and whether or not either has a space between the word and its number. A word ends in a letter. With `--decimal`, measurements go by their exact value too, however many digits stand on either side of the point, and whether or not a zero stands before it.
 4. Apart from numbers, signs and separators, characters rank as they do in the old code.
 5. A folder's files stay together: between two names that start with a folder such as `trip/`, every name starts with that folder or with one that reads like it. Putting the same folder before every name in a list never changes its order, with or without `--decimal`.
 6. Every differing pair and every circle that's reported is real, and none is missed.
@@ -20,13 +20,7 @@ None.
 - Only an LF ends a line, so a lone CR doesn't. Byte-order marks at the start of any line, and CRs at its end, are dropped on reading, and what follows the last LF is a line unless that leaves it empty. `sort` ends its lines with LF.
 - If any list can't be read, nothing is reported. `-` can be given only once. A pipe that's named twice in another way, as in `- /dev/stdin`, is an empty list the second time.
 
-### The order
-- A comma is never part of a number, so `1,000` is before `999`. Without `--decimal`, nor is a point, so `1.9` is before `1.10`, and `1.5` is before `1.25`.
-- With `--decimal`, only a point with a digit directly on each side joins runs of digits. Exactly two joined runs are a measurement, whatever stands around them. So `v1.5`, `.1.5`, `1.5.` and `1.2.3..1.5` all hold 1.5, and `1,000.5` holds 1 and 0.5.
-- Only 0 to 9 are digits. So the full-width `１０` is before `２`, as in the old code.
-
 ### Reports
-- A circle is three names of which the old code says A < B, B < C and C < A. A pair that it ties, or contradicts itself on, is reported as a pair and is in no circle. So `010`, `02` and `10` give `circles: 0`.
 - Pairs and circles count a repeated name once, and never mix two lists. They're listed by the new order, so shuffling a list doesn't change them.
 - Reports put names in quotes, and escape quotes, backslashes, invalid bytes, control and invisible characters, and every blank but the space. In a name that isn't in Unicode's composed form (NFC), they also escape the accents and whatever else NFC could change.
 
