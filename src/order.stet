@@ -212,7 +212,7 @@ fn find_number_end(name: [u8], start: Int, point: Int, reading: Reading) -> Int 
 
 // A slash is the last byte of its gap.
 fn find_gap_end(name: [u8], start: Int, reading: Reading) -> Int {
-  require 0 <= start < name.size, is_gap(name, start, reading)
+  proved require 0 <= start < name.size, is_gap_at(name, start, reading)
   claim start < result <= name.size and not continues_gap(name, result, reading)
   claim every at in start + 1..result { continues_gap(name, at, reading) }
 
